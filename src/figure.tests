@@ -1,0 +1,34 @@
+fn square_with(ends: [(Int, Int)]) -> Figure {
+  Figure { pie: :square, cuts: ends.map(((from, to)) => Cut { from, to }) }
+}
+
+test "a side has no more marks than its cuts need" {
+  figure = square_with([(0, 18), (4, 33)])
+  expect figure.marks() == [0, 4, 8, 12, 18, 24, 27, 30, 33, 36]
+  expect List.filled_by(4, side => figure.ticks(side)) == [3, 2, 4, 1]
+}
+
+test "a cut can't run along a side" {
+  expect Cut.joining(:square, 0, 12) is none
+  expect Cut.joining(:square, 40, 0) is none
+  expect Cut.joining(:hexagon, 5, 5) is none
+  expect Cut.joining(:square, 18, 0) == Cut { from: 0, to: 18 }
+}
+
+test "a turned or flipped figure is the same figure" {
+  expect square_with([(0, 18)]).standard_cuts() == square_with([(12, 42)]).standard_cuts()
+  expect square_with([(0, 18)]).standard_cuts() != square_with([(0, 16)]).standard_cuts()
+}
+
+test "two sides have the same ticks just when their lengths are equal" (
+  pie: Pie,
+  ends: List<(u8, u8)>,
+) {
+  cuts = ends.filter_map(((a, b)) => Cut.joining(pie, pie.wrap(a), pie.wrap(b)))
+  figure = Figure { pie, cuts }
+  for a in 0..pie.sides {
+    for b in 0..a {
+      expect (figure.ticks(a) == figure.ticks(b)) == (figure.spacing(a) == figure.spacing(b))
+    }
+  }
+}
