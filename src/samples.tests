@@ -1,0 +1,46 @@
+// Figures for the other tests to share. The named ones are classics, with well-known answers.
+import ./figure { Cut, Figure }
+import ./geometry
+import ./pie { Pie }
+import ./regions { RegionSet, SlicedPie }
+
+pub fn sliced(pie: Pie, ends: [(Int, Int)]) -> SlicedPie {
+  cuts = ends.map(((a, b)) => Cut.joining(pie, a, b) else panic("not a cut"))
+  regions.slice(Figure { pie, cuts }) else panic("off the lattice")
+}
+
+// Each corner is joined to a far midpoint, and the square in the middle is a fifth.
+pub fn tilted_square() -> SlicedPie { sliced(:square, [(0, 18), (12, 30), (24, 42), (36, 6)]) }
+
+// A diagonal crosses a cut from a corner to the top's midpoint, and the bottom triangle is a third.
+pub fn pink_triangle() -> SlicedPie { sliced(:square, [(0, 30), (12, 36)]) }
+
+// A six-pointed star, whose inner hexagon is a third.
+pub fn star() -> SlicedPie {
+  sliced(:hexagon, [(0, 24), (24, 48), (48, 0), (12, 36), (36, 60), (60, 12)])
+}
+
+pub fn middle(pie: SlicedPie) -> RegionSet {
+  index = pie.regions.find_where(region => {
+    region.edges().all(edge => edge.offset(geometry.center) > 0)
+  })
+
+  regions.only(index else panic("a cut goes through the center"))
+}
+
+// The region that runs along the whole of the bottom side.
+pub fn bottom(pie: SlicedPie) -> RegionSet {
+  side = pie.figure.pie.outline().edge(0)
+  index = pie.regions.find_where(region => region.edges().has(side))
+  regions.only(index else panic("a cut ends on the bottom side"))
+}
+
+// Makes up to five cuts from any numbers, on the marks for halves, thirds and quarters.
+pub fn arbitrary(pie: Pie, ends: [(u8, u8)]) -> SlicedPie? {
+  places = List.filled_by(pie.places(), place => place).filter(p => p % 3 == 0 or p % 4 == 0)
+  cuts = ends.filter_map(((a, b)) => {
+    Cut.joining(pie, places[a % places.size], places[b % places.size])
+  })
+
+  regions.slice(Figure { pie, cuts: Set.of(cuts.first_items(5)).keys() })
+}
