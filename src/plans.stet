@@ -1,0 +1,108 @@
+// Searches for short plans that reach a set of regions by taking easy pieces and subtracting
+// others.
+import ./fraction { Fraction }
+import ./pie { Pie }
+import ./pieces { Measure, Piece }
+import ./regions { RegionSet, SlicedPie }
+
+// Pieces that don't overlap and have the same measures, so that one step deals with them all.
+pub data Group { measure: Measure, pieces: List<Piece>, regions: RegionSet }
+
+// What is held before and after a move is never counted twice or less than once: only held regions
+// are taken away, and only others are added.
+pub data Move { group: Group, is_removal: Bool }
+
+// A plan that begins with a removal starts from the whole pie, and any other from nothing.
+pub data Plan { moves: List<Move> } where moves.size > 0
+
+// What's held at some point of a plan, and the share that the sums so far give for it.
+pub data Tally { regions: RegionSet, share: Fraction }
+
+pub fn Group.share(self, pie: Pie) -> Fraction {
+  @measure.share(pie).times(Fraction(@pieces.size, 1))
+}
+
+// A bow tie's height has to be worked out first, which is a step of its own.
+fn Group.step_count(self) -> Int {
+  if @measure is :bow_tie(_, _) { 2 } else { 1 }
+}
+
+pub fn Plan.step_count(self) -> Int { @moves.sum(move => move.group.step_count()) }
+
+pub fn Plan.start(self, sliced: SlicedPie) -> Tally {
+  if @moves[0].is_removal {
+    return Tally { regions: sliced.everything(), share: Fraction(1, 1) }
+  }
+
+  Tally { regions: 0, share: Fraction(0, 1) }
+}
+
+pub fn Tally.after(self, pie: Pie, move: Move) -> Tally {
+  change = move.group.share(pie)
+  Tally {
+    regions: @regions ^ move.group.regions,
+    share: if move.is_removal { @share.minus(change) } else { @share.plus(change) },
+  }
+}
+
+// Every group that the pieces make, with the smallest first. Where two cover the same regions, only
+// the quicker one is kept.
+fn groups_of(easy: [Piece]) -> List<Group> {
+  var groups = List<Group>()
+  for piece in easy {
+    larger = groups.filter_map(group => {
+      if group.measure != piece.measure or (group.regions & piece.regions) != 0 { return none }
+      Group { ..group, pieces: group.pieces + [piece], regions: group.regions | piece.regions }
+    })
+
+    groups.push(Group { measure: piece.measure, pieces: [piece], regions: piece.regions })
+    groups.append(larger)
+  }
+
+  groups.sort_by(group => (group.step_count(), group.pieces.size, group.measure is :strip(_, _)))
+  var seen = Set<RegionSet>()
+  groups.retain(group => seen.add(group.regions))
+  groups
+}
+
+// The last move of a shortest plan for a set of regions. The two starting sets have none.
+type Arrival = start | by_group(Size)
+
+// The shortest plans for all the sets that can be reached in some number of steps.
+pub type Planner { groups: List<Group>, arrivals: Map<RegionSet, Arrival> }
+
+pub fn Planner.new(sliced: SlicedPie, max_steps: Int) -> Planner {
+  groups = groups_of(pieces.find(sliced))
+  starts: List<RegionSet> = [sliced.everything(), 0]
+  var arrivals = Map.of(starts, set => (set, Arrival.start))
+  var reached_in: List<List<RegionSet>> = [starts]
+  for steps in 1..=max_steps {
+    var reached = List<RegionSet>()
+    for index, group in groups {
+      earlier = reached_in.get(steps - group.step_count()) else continue
+      for held in earlier {
+        overlap = held & group.regions
+        next = held ^ group.regions
+        if (overlap == 0 or overlap == group.regions) and not arrivals.has(next) {
+          arrivals[next] = :by_group(index)
+          reached.push(next)
+        }
+      }
+    }
+
+    reached_in.push(reached)
+  }
+
+  Planner { groups, arrivals }
+}
+
+pub fn Planner.plan_for(self, wanted: RegionSet) -> Plan? {
+  var moves = List<Move>(), held = wanted
+  while @arrivals.get(held) is some(:by_group(index)) {
+    group = @groups[index]
+    moves.push(Move { group, is_removal: (held & group.regions) == 0 })
+    held ^= group.regions
+  }
+
+  if moves.is_empty() { none } else { Plan { moves: moves.reversed() } }
+}

@@ -1,0 +1,49 @@
+import ./samples
+
+fn outcome(sliced: SlicedPie, plan: Plan) -> Tally {
+  var tally = plan.start(sliced)
+  for move in plan.moves { tally = tally.after(sliced.figure.pie, move) }
+  tally
+}
+
+test "four equal corners come off in one step" {
+  diamond = samples.sliced(:square, [(6, 18), (18, 30), (30, 42), (42, 6)])
+  plan = Planner(diamond, 1).plan_for(samples.middle(diamond)) else panic("no plan")
+  expect plan.moves.map(move => (move.is_removal, move.group.pieces.size)) == [(true, 4)]
+  expect outcome(diamond, plan).share == Fraction(1, 2)
+}
+
+test "three different corners take three steps" {
+  sliced = samples.sliced(:square, [(0, 18), (18, 32), (32, 0)])
+  expect Planner(sliced, 2).plan_for(samples.middle(sliced)) is none
+  plan = Planner(sliced, 3).plan_for(samples.middle(sliced)) else panic("no plan")
+  expect plan.step_count() == 3 and outcome(sliced, plan).share == Fraction(5, 12)
+}
+
+test "a bow tie takes two steps" {
+  pink = samples.pink_triangle()
+  expect Planner(pink, 1).plan_for(samples.bottom(pink)) is none
+  expect Planner(pink, 2).plan_for(samples.bottom(pink))?.step_count() == 2
+}
+
+test "no plan is given for nothing, for everything, or for the tilted square" {
+  tilted = samples.tilted_square()
+  planner = Planner(tilted, 6)
+  expect planner.plan_for(each(0, tilted.everything(), samples.middle(tilted))) is none
+}
+
+type Steps = Int where 1 <= it <= 4
+
+test "a plan ends with its regions and their true share, in the steps allowed" (
+  pie: Pie,
+  ends: List<(u8, u8)>,
+  max_steps: Steps,
+) {
+  sliced = samples.arbitrary(pie, ends.first_items(3)) else return
+  planner = Planner(sliced, max_steps)
+  for wanted in 0..=sliced.everything() {
+    plan = planner.plan_for(wanted) else continue
+    expect plan.step_count() <= max_steps
+    expect outcome(sliced, plan) == Tally { regions: wanted, share: sliced.share(wanted) }
+  }
+}
