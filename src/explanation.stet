@@ -1,0 +1,101 @@
+// The two ways to explain a share, and a check that doesn't trust the searches that found them.
+import ./fraction { Fraction }
+import ./geometry { Polygon }
+import ./plans { Move, Plan, Planner }
+import ./regions { RegionSet, SlicedPie }
+import ./tiling
+
+// The back of a card has room for this many pictures.
+pub const longest = 6
+
+pub type Explanation = by_triangles(List<Polygon>) | by_pieces(Plan)
+
+pub fn Explanation.step_count(self) -> Int {
+  match self {
+    :by_triangles(_) => 2  // Divide, and then count.
+    :by_pieces(plan) => plan.step_count()
+  }
+}
+
+// Does the searches for one figure, after which any shading of it is quick to look up.
+pub type Explainer { triangles: List<Polygon>?, planner: Planner }
+
+pub fn Explainer.new(sliced: SlicedPie, max_steps: Int) -> Explainer {
+  Explainer {
+    triangles: if max_steps >= 2 { tiling.find(sliced) } else { none },
+    planner: Planner(sliced, min(max_steps, longest)),
+  }
+}
+
+// Returns the shortest explanation that was found. In a tie, counting beats arithmetic.
+pub fn Explainer.explain(self, shaded: RegionSet) -> Explanation? {
+  var found = List<Explanation>()
+  if @triangles is some(triangles) { found.push(:by_triangles(triangles)) }
+  if @planner.plan_for(shaded) is some(plan) { found.push(:by_pieces(plan)) }
+  found.min_by(explanation => explanation.step_count())
+}
+
+pub fn shaded_triangles(
+  triangles: [Polygon],
+  sliced: SlicedPie,
+  shaded: RegionSet,
+) -> List<Polygon> {
+  shapes = sliced.shapes(shaded)
+  triangles.filter(triangle => shapes.any(shape => shape.covers(triangle)))
+}
+
+// Whether every step is true of the figure, and the last one gives this answer for this shading.
+pub fn Explanation.shows(self, sliced: SlicedPie, shaded: RegionSet, answer: Fraction) -> Bool {
+  match self {
+    :by_triangles(triangles) => {
+      is_tiling(triangles, sliced)
+        and Fraction(shaded_triangles(triangles, sliced, shaded).size, triangles.size) == answer
+    }
+    :by_pieces(plan) => {
+      var tally = plan.start(sliced)
+      for move in plan.moves {
+        if not is_fair(move, tally.regions, sliced) { return false }
+        tally = tally.after(sliced.figure.pie, move)
+      }
+
+      tally.regions == shaded and tally.share == answer
+    }
+  }
+}
+
+// Whether these are identical triangles that fill the pie, with no overlap and none across a cut.
+fn is_tiling(triangles: [Polygon], sliced: SlicedPie) -> Bool {
+  pie = sliced.figure.pie
+  side_lengths =
+    triangles.map(shape => shape.edges().map(edge => pie.squared_length(edge)).sorted())
+  side_lengths.all(lengths => lengths.size == 3 and lengths == side_lengths[0])
+    and triangles.all(triangle => sliced.regions.any(region => region.covers(triangle)))
+    and triangles.sum(triangle => triangle.area()) == pie.area()
+    and every i in 0..triangles.size { triangles[..i].all(other => are_apart(triangles[i], other)) }
+}
+
+// Two convex shapes don't overlap if one is wholly outside an edge of the other.
+fn are_apart(a: Polygon, b: Polygon) -> Bool { is_beyond(a, b) or is_beyond(b, a) }
+
+fn is_beyond(shape: Polygon, other: Polygon) -> Bool {
+  other.edges().any(edge => shape.corners.all(point => edge.offset(point) <= 0))
+}
+
+// Whether the pieces have the size that's stated, and each is there to be removed or free to add.
+fn is_fair(move: Move, held: RegionSet, sliced: SlicedPie) -> Bool {
+  pie = sliced.figure.pie
+  stated = move.group.measure.share(pie)
+  available = if move.is_removal { held } else { ~held }
+  var used: RegionSet = 0
+  for piece in move.group.pieces {
+    inside = sliced.regions_inside(piece.shape)
+    if Fraction(piece.shape.area(), pie.area()) != stated or sliced.share(inside) != stated {
+      return false
+    }
+
+    if (inside & ~available) != 0 or (inside & used) != 0 { return false }
+    used |= inside
+  }
+
+  used == move.group.regions
+}

@@ -1,0 +1,44 @@
+import ./samples
+
+fn explained(sliced: SlicedPie, shaded: RegionSet, max_steps: Int) -> Explanation {
+  Explainer(sliced, max_steps).explain(shaded) else panic("no explanation")
+}
+
+test "the tilted square is explained by counting, which takes two steps" {
+  tilted = samples.tilted_square()
+  middle = samples.middle(tilted)
+  expect Explainer(tilted, 1).explain(middle) is none
+  explanation = explained(tilted, middle, 2)
+  expect explanation is :by_triangles(_) and explanation.shows(tilted, middle, Fraction(1, 5))
+  expect not explanation.shows(tilted, middle, Fraction(1, 4))
+}
+
+test "the check refuses triangles that are missing, doubled, unequal or across a cut" {
+  tilted = samples.tilted_square()
+  triangles = tiling.find(tilted) else panic("no tiling")
+  expect is_tiling(triangles, tilted)
+  expect not is_tiling([], tilted)
+  expect not is_tiling(triangles[1..], tilted)
+  expect not is_tiling(triangles[1..] + [triangles[1]], tilted)
+  expect not is_tiling(triangles, samples.pink_triangle())
+
+  // These four are triangles with the same area, but they have two shapes.
+  fan = samples.sliced(:square, [(0, 18), (0, 24), (0, 30)])
+  expect not is_tiling(fan.regions, fan)
+}
+
+test "the check refuses a plan with a wrong measure, a wrong move or a wrong end" {
+  pink = samples.pink_triangle()
+  bottom = samples.bottom(pink)
+  third = Fraction(1, 3)
+  plan = Planner(pink, 2).plan_for(bottom) else panic("no plan")
+  shows = Explanation.by_pieces(plan).shows(pink, bottom, third)
+  expect shows and not Explanation.by_pieces(plan).shows(pink, pink.everything() ^ bottom, third)
+
+  var mismeasured = copy plan
+  mismeasured.moves[0].group.measure = :half
+  expect not Explanation.by_pieces(mismeasured).shows(pink, bottom, Fraction(1, 2))
+
+  thrice = Plan { moves: plan.moves + plan.moves + plan.moves }
+  expect not Explanation.by_pieces(thrice).shows(pink, bottom, Fraction(1, 1))
+}

@@ -1,0 +1,29 @@
+// A puzzle that's fit to print. This module is the only way to make one.
+import ./explanation { Explanation }
+import ./fraction { Fraction }
+import ./regions { RegionSet, SlicedPie }
+
+pub type Puzzle {
+  pub readonly sliced: SlicedPie,
+  pub readonly shaded: RegionSet,
+  pub readonly answer: Fraction,
+  pub readonly explanation: Explanation,
+}
+  claim @answer == @sliced.share(@shaded)
+  claim @explanation.shows(@sliced, @shaded, @answer)
+
+// Returns none if the explanation is too long.
+pub fn Puzzle.within(
+  max_steps: Int,
+  sliced: SlicedPie,
+  shaded: RegionSet,
+  explanation: Explanation,
+) -> Puzzle? {
+  claim (result is not none) == (explanation.step_count() <= max_steps)
+  claim if result is some(puzzle) { puzzle.explanation == explanation }
+
+  if explanation.step_count() > max_steps { return none }
+  answer = sliced.share(shaded)
+  if not explanation.shows(sliced, shaded, answer) { panic("a search gave a false explanation") }
+  Puzzle { sliced, shaded, answer, explanation }
+}
