@@ -1,0 +1,60 @@
+// Draws cuts at random, and keeps the figures that would print well.
+import random { Rng }
+import ./figure { Cut, Figure }
+import ./geometry { Polygon }
+import ./pie { Motion, Pie, places_per_side }
+import ./regions { SlicedPie }
+
+const max_cuts = 8
+const max_regions = 21
+const max_parts_per_side = 4
+
+// The ways that one figure may divide its sides.
+const divisions: List<List<Int>> = [[2], [2], [3], [3], [4], [2, 3]]
+
+// Makes one try, which often comes to nothing.
+pub fn attempt(edit rng: Rng, pie: Pie) -> SlicedPie? {
+  motion = random_motion(edit rng, pie)
+  parts = divisions[rng.below(divisions.size)]
+  places = List
+    .filled_by(pie.places(), place => place)
+    .filter(place => parts.any(count => place % (places_per_side / count) == 0))
+
+  // A figure with no symmetry looks like a tangle sooner.
+  wanted = if motion == Motion { turns: 0 } { rng.between(2, 4) } else { rng.between(2, 6) }
+  var cuts = Set<Cut>()
+  while cuts.size < wanted {
+    from = places[rng.below(places.size)]
+    var cut = Cut.joining(pie, from, places[rng.below(places.size)]) else continue
+    while cuts.add(cut) { cut = cut.moved(pie, motion) }
+  }
+
+  if cuts.size > max_cuts { return none }
+  sliced = try regions.slice(Figure { pie, cuts: cuts.keys().sorted() })
+  if is_legible(sliced) { sliced } else { none }
+}
+
+// The symmetry that the figure will have: none, a mirror or a turn.
+fn random_motion(edit rng: Rng, pie: Pie) -> Motion {
+  match rng.below(5) {
+    0 | 1 => Motion { turns: 0 }
+    2 => Motion { turns: rng.below(2), is_flipped: true }
+    else => Motion { turns: rng.between(1, pie.sides / 2) }
+  }
+}
+
+fn is_legible(sliced: SlicedPie) -> Bool {
+  figure = sliced.figure
+  4 <= sliced.regions.size <= max_regions
+    and sliced.regions.all(region => not is_sliver(figure.pie, region))
+    and every side in 0..figure.pie.sides {
+      figure.spacing(side) * max_parts_per_side >= places_per_side
+    }
+}
+
+// A speck or a very short edge would look like cuts that meet at one point, and mislead the reader.
+fn is_sliver(pie: Pie, region: Polygon) -> Bool {
+  squared_side = pie.squared_length(pie.outline().edge(0))
+  region.area() < pie.area() / 150
+    or region.edges().any(edge => pie.squared_length(edge) < squared_side / 100)
+}
