@@ -1,0 +1,100 @@
+// Deals puzzles one at a time, each the best of a handful, and never the same cuts twice.
+import random { Rng }
+import ./explanation { Explainer, Explanation }
+import ./figure { Cut }
+import ./fraction { Fraction }
+import ./pie { Pie }
+import ./puzzle { Puzzle }
+import ./regions { RegionSet, SlicedPie }
+import ./shading
+import ./sketch
+
+// How many usable figures compete for each card.
+const handful = 24
+
+// After this many sketches for one card, the best so far is taken, if there's any.
+const patience = 20_000
+
+// How many of the latest cards a new one tries to differ from.
+const memory = 8
+
+pub type Dealer {
+  rng: Rng,
+  pub readonly max_steps: Int,
+  used: Set<(Pie, List<Cut>)> = Set(),
+  recent: Deque<Puzzle> = Deque(),
+}
+
+pub fn Dealer.new(seed: Int, max_steps: Int) -> Dealer {
+  Dealer { rng: random.new(seed), max_steps }
+}
+
+// Returns none if no new puzzle turns up.
+pub fn Dealer.deal(edit self, pie: Pie) -> Puzzle? {
+  claim @max_steps == old @max_steps
+  claim if result is some(dealt) { dealt.explanation.step_count() <= @max_steps }
+
+  best = try @gather(pie).max_by(entry => entry.score)
+  dealt = try Puzzle.within(@max_steps, best.sliced, best.shaded, best.explanation)
+  @used.add((pie, dealt.sliced.figure.standard_cuts()))
+  @recent.push_back(dealt)
+  if @recent.size > memory { _ = @recent.pop_front() }
+  dealt
+}
+
+data Entry { sliced: SlicedPie, shaded: RegionSet, explanation: Explanation, score: Int }
+
+fn Dealer.gather(edit self, pie: Pie) -> List<Entry> {
+  var entries = List<Entry>()
+  for _ in 0..patience {
+    sliced = sketch.attempt(edit @rng, pie) else continue
+    if @used.has((pie, sliced.figure.standard_cuts())) { continue }
+    if @best_shading(sliced) is some(entry) { entries.push(entry) }
+    if entries.size == handful { break }
+  }
+
+  entries
+}
+
+fn Dealer.best_shading(self, sliced: SlicedPie) -> Entry? {
+  shadings = shading.candidates(sliced)
+  if shadings.is_empty() { return none }
+  explainer = Explainer(sliced, @max_steps)
+  families = shading.families(sliced)
+  entries = shadings.filter_map(shaded => {
+    explanation = try explainer.explain(shaded)
+    answer = sliced.share(shaded)
+    clutter = 3 * families.count(family => (family & shaded) != 0) + sliced.figure.cuts.size
+    score =
+      surprise(sliced, shaded) + depth(explanation) - clutter - @staleness(answer, explanation)
+    Entry { sliced, shaded, explanation, score }
+  })
+
+  entries.max_by(entry => entry.score)
+}
+
+// Scores are a matter of taste, and were set by looking at decks. This one favors a small fraction
+// that comes out of awkward regions.
+fn surprise(sliced: SlicedPie, shaded: RegionSet) -> Int {
+  answer = sliced.share(shaded)
+  canceled = sliced.common_denominator() / answer.denominator
+  min(canceled, 4) - answer.numerator - answer.denominator / 4
+}
+
+// Favors an explanation with an idea in it over one that only adds up what's shaded.
+fn depth(explanation: Explanation) -> Int {
+  match explanation {
+    :by_triangles(triangles) => if 12 <= triangles.size <= 36 { 8 } else { 4 }
+    :by_pieces(plan) => {
+      has_idea = plan.moves.any(move => move.is_removal or move.group.measure is :bow_tie(_, _))
+      2 * plan.step_count() + if has_idea { 2 } else { -4 }
+    }
+  }
+}
+
+// Counts against repeating a recent answer or method.
+fn Dealer.staleness(self, answer: Fraction, explanation: Explanation) -> Int {
+  is_counted = explanation is :by_triangles(_)
+  4 * @recent.count(earlier => earlier.answer == answer)
+    + 2 * @recent.count(earlier => (earlier.explanation is :by_triangles(_)) == is_counted)
+}
