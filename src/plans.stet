@@ -27,6 +27,12 @@ fn Group.step_count(self) -> Int {
   if @measure is :bow_tie(_, _) { 2 } else { 1 }
 }
 
+// Whether the group can be added to what's held, or else taken from it.
+fn Group.suits(self, held: RegionSet) -> Bool {
+  overlap = held & @regions
+  overlap == 0 or overlap == @regions
+}
+
 pub fn Plan.step_count(self) -> Int { @moves.sum(move => move.group.step_count()) }
 
 pub fn Plan.start(self, sliced: SlicedPie) -> Tally {
@@ -73,19 +79,22 @@ pub type Planner { groups: List<Group>, arrivals: Map<RegionSet, Arrival> }
 
 pub fn Planner.new(sliced: SlicedPie, max_steps: Int) -> Planner {
   groups = groups_of(pieces.find(sliced))
-  starts: List<RegionSet> = [sliced.everything(), 0]
+
+  // Nothing comes first, so that an easy piece is taken directly and not as the whole less the
+  // rest.
+  starts: List<RegionSet> = [0, sliced.everything()]
   var arrivals = Map.of(starts, set => (set, Arrival.start))
   var reached_in: List<List<RegionSet>> = [starts]
   for steps in 1..=max_steps {
     var reached = List<RegionSet>()
-    for index, group in groups {
-      earlier = reached_in.get(steps - group.step_count()) else continue
-      for held in earlier {
-        overlap = held & group.regions
-        next = held ^ group.regions
-        if (overlap == 0 or overlap == group.regions) and not arrivals.has(next) {
-          arrivals[next] = :by_group(index)
-          reached.push(next)
+    for last_steps in 1..=min(steps, 2) {
+      for held in reached_in[steps - last_steps] {
+        for index, group in groups {
+          next = held ^ group.regions
+          if group.step_count() == last_steps and group.suits(held) and not arrivals.has(next) {
+            arrivals[next] = :by_group(index)
+            reached.push(next)
+          }
         }
       }
     }
