@@ -1,21 +1,25 @@
 import cli
 import io
 import ./deck { Dealer }
+import ./front
 import ./key
 import ./pie { Pie }
 
 type Positive = Int where it >= 1, "has to be at least 1"
 type Shape = square | hexagon | both
 
-// Makes "What fraction is shaded?" puzzles, and prints their answer key.
+// Makes "What fraction is shaded?" cards as SVG files, and prints their answer key.
 data Options {
   count: Positive = 6,   // how many cards to make
   steps: Positive = 3,   // the most steps that an explanation may take
   shape: Shape = :both,  // the shape of the pies
-  seed: Int?,            // makes the same cards again (default: a new one each time)
+  seed: Int?,            // makes the same cards again (a random one by default)
+  out: cli.File?,        // the folder to save the cards in (cards by default)
 }
 
-Options is cli.Cli { count as "-n --count", shape as "--shape" }
+Options is cli.Cli {
+  count as "-n --count", shape as "--shape", out as "-o --out FOLDER"
+}
 
 type RanOut { made: Int, pie: Pie }
 
@@ -30,10 +34,16 @@ fn pie_for(shape: Shape, number: Int) -> Pie {
 fn run(options: Options) {
   seed = options.seed else Random.below(1_000_000)
   var dealer = Dealer(seed, options.steps)
+  folder: Path = options.out?.path() else "cards"
+  io.make_folders(folder)
   Console.print("Seed {seed}\n")
+  digits = max("{options.count}".size, 2)
   for number in 1..=options.count {
     pie = pie_for(options.shape, number)
     puzzle = dealer.deal(pie) else fail RanOut { made: number - 1, pie }
+    name = "card-{number.zero_pad(digits)}"
+    footer = "Card {number} · seed {seed}"
+    io.save("{folder}/{name}-front.svg", front.draw(puzzle, footer))
     Console.print(key.entry(number, puzzle))
   }
 }
@@ -41,7 +51,12 @@ fn run(options: Options) {
 fn main() -> u8 {
   options = cli.read<Options>("shaded") catch e { return cli.report(e) }
   run(options) catch e {
-    return io.report(1, "shaded: stopped after {e.made} cards, as no new {e.pie} puzzle turned up")
+    return match e {
+      RanOut { made, pie } => {
+        io.report(1, "shaded: stopped after {made} cards, as no new {pie} puzzle turned up")
+      }
+      io.Error(reason) => io.report(3, "shaded: {reason}")
+    }
   }
 
   0

@@ -1,5 +1,5 @@
 // These tests run the real main on a simulated machine.
-import server/scenarios { run_command }
+import server/scenarios { read_file, run_command, write_file }
 
 fn with_tool(scene: fn()) { scenarios.run(main, autostart: false, scene) }
 
@@ -38,5 +38,26 @@ test "a wrong option is refused" with scenarios {
       ran = run_command(arguments)
       expect ran.exit_code == 2 and ran.stdout == "" and ran.stderr.starts_with("shaded: ")
     }
+  })
+}
+
+test "the cards are saved in the folder that's named, or else in cards" with scenarios {
+  with_tool(() => {
+    expect run_command("-n 2 --seed 4").exit_code == 0
+    expect run_command("-n 1 --seed 4 -o class/monday").exit_code == 0
+    first = read_file("cards/card-01-front.svg") else panic("not saved")
+    expect first.starts_with("<svg ") and first.contains("Card 1 · seed 4")
+    expect read_file("class/monday/card-01-front.svg") == first
+    expect read_file("cards/card-02-front.svg") is not none
+    expect read_file("cards/card-03-front.svg") is none
+  })
+}
+
+test "a folder that can't be made is reported" with scenarios {
+  with_tool(() => {
+    write_file("notes", "mine")
+    ran = run_command("-o notes")
+    expect ran.exit_code == 3 and ran.stdout == "" and ran.stderr.contains("notes")
+    expect read_file("notes") == "mine"
   })
 }

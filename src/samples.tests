@@ -1,7 +1,9 @@
 // Figures for the other tests to share. The named ones are classics, with well-known answers.
+import ./explanation { Explainer }
 import ./figure { Cut, Figure }
 import ./geometry
 import ./pie { Pie }
+import ./puzzle { Puzzle }
 import ./regions { RegionSet, SlicedPie }
 
 pub fn sliced(pie: Pie, ends: [(Int, Int)]) -> SlicedPie {
@@ -43,4 +45,9 @@ pub fn arbitrary(pie: Pie, ends: [(u8, u8)]) -> SlicedPie? {
   })
 
   regions.slice(Figure { pie, cuts: Set.of(cuts.first_items(5)).keys() })
+}
+
+pub fn puzzle_of(pie: SlicedPie, shaded: RegionSet) -> Puzzle {
+  found = Explainer(pie, 6).explain(shaded) else panic("no explanation")
+  Puzzle.within(6, pie, shaded, found) else panic("too long")
 }

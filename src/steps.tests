@@ -1,9 +1,8 @@
 import ./samples
 
 fn told(sliced: SlicedPie, shaded: RegionSet) -> List<Text> {
-  found = explanation.Explainer(sliced, 6).explain(shaded) else panic("no explanation")
-  made = Puzzle.within(6, sliced, shaded, found) else panic("too long")
-  of(made).flat_map(step => [step.words] + step.sums.map(sum => "{sum}"))
+  of(samples.puzzle_of(sliced, shaded))
+    .flat_map(step => [step.words] + step.sums.map(sum => "{sum}"))
 }
 
 test "the tilted square is told by counting" {

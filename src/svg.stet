@@ -1,0 +1,67 @@
+// The SVG that both sides of a card are made of. Floats appear only from here on, for drawing.
+import markup
+
+// An A5 page, in fifths of a millimeter.
+pub const page_width = 740.0
+pub const page_height = 1050.0
+
+// A position on the page, or a move across it. y runs down.
+pub data Spot { x: F64, y: F64 }
+
+pub fn Spot.plus(self, other: Spot) -> Spot { Spot { x: @x + other.x, y: @y + other.y } }
+pub fn Spot.minus(self, other: Spot) -> Spot { Spot { x: @x - other.x, y: @y - other.y } }
+pub fn Spot.times(self, factor: F64) -> Spot { Spot { x: @x * factor, y: @y * factor } }
+pub fn Spot.dot(self, other: Spot) -> F64 { @x * other.x + @y * other.y }
+pub fn Spot.midway_to(self, other: Spot) -> Spot { @plus(other).times(0.5) }
+
+// The move of length 1 that heads for another spot.
+pub fn Spot.heading(self, to: Spot) -> Spot {
+  way = to.minus(self)
+  way.times(1.0 / way.dot(way).sqrt())
+}
+
+// A quarter turn clockwise. That takes the heading of a pie's side to the way out of the pie.
+pub fn Spot.turned(self) -> Spot { Spot { x: -@y, y: @x } }
+
+const style: Html = embed "style.svg"
+
+fn number(value: F64) -> Text { value.to_fixed(2).without_trailing_zeros() }
+
+// Each `class` below is a name in style.svg.
+pub fn line(class: Str, from: Spot, to: Spot) -> Html {
+  start: Text = "{number(from.x)},{number(from.y)}"
+  "<polyline class=\"{class}\" points=\"{start} {number(to.x)},{number(to.y)}\"/>\n"
+}
+
+pub fn polygon(class: Str, corners: [Spot]) -> Html {
+  points = corners.map(corner => "{number(corner.x)},{number(corner.y)}").join(" ")
+  "<polygon class=\"{class}\" points=\"{points}\"/>\n"
+}
+
+pub fn circle(class: Str, center: Spot, radius: F64) -> Html {
+  "<circle class=\"{class}\" cx=\"{number(center.x)}\" cy=\"{number(center.y)}\" r=\"{number(radius)}\"/>\n"
+}
+
+// The text is centered on `at`, which is on its baseline.
+pub fn text(class: Str, at: Spot, size: F64, words: Str) -> Html {
+  "<text class=\"{class}\" x=\"{number(at.x)}\" y=\"{number(at.y)}\" font-size=\"{number(size)}\">{words}</text>\n"
+}
+
+pub fn group(class: Str, parts: [Html]) -> Html { "<g class=\"{class}\">\n{parts}</g>\n" }
+
+// A whole file: a framed card, with a line at its foot that pairs the front with the back.
+pub fn card(title: Str, footer: Str, parts: [Html]) -> Text {
+  foot = text("quiet", Spot { x: page_width / 2.0, y: page_height - 34.0 }, 14.0, footer)
+  page: Html = """
+    <svg xmlns="http://www.w3.org/2000/svg" width="148mm" height="210mm" viewBox="0 0 740 1050">
+    <title>{title}</title>
+    {style}<rect width="740" height="1050" fill="white"/>
+    <rect class="frame" x="18" y="18" width="704" height="1014" rx="22"/>
+    {parts}{foot}</svg>
+
+    """
+  page.xml()
+}
+
+expect line("cut", Spot { x: 1.0, y: 2.5 }, Spot { x: 1.0 / 3.0, y: 40.0 }).text()
+  == "<polyline class=\"cut\" points=\"1,2.5 0.33,40\"/>\n"

@@ -1,0 +1,62 @@
+// Draws a pie at some place and size on the page.
+import markup
+import ./figure { Figure }
+import ./geometry { Line, Point, Polygon, reach }
+import ./pie { Pie, places_per_side }
+import ./svg { Spot }
+
+// The pie is centered in a box that's `height` tall. A hexagon is a little wider than that.
+pub data View { pie: Pie, center: Spot, height: F64 }
+
+pub fn View.spot(self, point: Point) -> Spot {
+  cosine = F64(@pie.slant) / 2.0
+  sine = (1.0 - cosine * cosine).sqrt()
+  across = (F64(point.x) + cosine * F64(point.y)) / sine
+  @center.plus(Spot { x: across, y: -F64(point.y) }.times(@height / 2.0 / F64(reach)))
+}
+
+pub fn View.line(self, class: Str, line: Line) -> Html {
+  svg.line(class, @spot(line.from), @spot(line.to))
+}
+
+pub fn View.polygon(self, class: Str, shape: Polygon) -> Html {
+  svg.polygon(class, shape.corners.map(corner => @spot(corner)))
+}
+
+pub fn View.polygons(self, class: Str, shapes: [Polygon]) -> Html {
+  Html.join(shapes.map(shape => @polygon(class, shape)))
+}
+
+// The rim, the cuts, a dot on each mark, and ticks on each length between two marks.
+pub fn View.figure(self, figure: Figure) -> Html {
+  var parts: List<Html> = [@polygon("rim", @pie.outline())]
+  for cut in figure.cuts { parts.push(@line("cut", cut.line(@pie))) }
+  for mark in figure.marks() {
+    side = mark / places_per_side
+    from = @spot(@pie.point_at(mark))
+    to = @spot(@pie.point_at(mark + figure.spacing(side)))
+    parts.push(svg.circle("mark", from, 1.2 + @height / 90.0))
+    parts.push(@ticks(from, to, figure.ticks(side)))
+  }
+
+  Html.join(parts)
+}
+
+fn View.ticks(self, from: Spot, to: Spot, count: Int) -> Html {
+  along = from.heading(to)
+  half_tick = along.turned().times(1.5 + @height / 60.0)
+  ticks = List.filled_by(count, index => {
+    shift = (F64(index) - F64(count - 1) / 2.0) * (1.0 + @height / 80.0)
+    middle = from.midway_to(to).plus(along.times(shift))
+    svg.line("tick", middle.minus(half_tick), middle.plus(half_tick))
+  })
+
+  Html.join(ticks)
+}
+
+test "both pies are drawn regular, with a level bottom side" {
+  view = View { pie: each(Pie.all), center: Spot { x: 0.0, y: 0.0 }, height: 100.0 }
+  sides = view.pie.outline().edges().map(edge => view.spot(edge.to).minus(view.spot(edge.from)))
+  expect sides[0].y == 0.0 and view.spot(view.pie.point_at(0)).y == 50.0
+  expect sides.all(side => (side.dot(side) - sides[0].dot(sides[0])).abs() < 1e-6)
+}
