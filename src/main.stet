@@ -1,5 +1,6 @@
 import cli
 import io
+import ./back
 import ./deck { Dealer }
 import ./front
 import ./key
@@ -44,6 +45,7 @@ fn run(options: Options) {
     name = "card-{number.zero_pad(digits)}"
     footer = "Card {number} · seed {seed}"
     io.save("{folder}/{name}-front.svg", front.draw(puzzle, footer))
+    io.save("{folder}/{name}-back.svg", back.draw(puzzle, footer))
     Console.print(key.entry(number, puzzle))
   }
 }

@@ -49,6 +49,7 @@ test "the cards are saved in the folder that's named, or else in cards" with sce
     expect first.starts_with("<svg ") and first.contains("Card 1 · seed 4")
     expect read_file("class/monday/card-01-front.svg") == first
     expect read_file("cards/card-02-front.svg") is not none
+    expect read_file("cards/card-02-back.svg")?.contains("Card 2 · seed 4") == true
     expect read_file("cards/card-03-front.svg") is none
   })
 }

@@ -98,9 +98,7 @@ fn move_step(pie: Pie, move: Move, before: Tally, is_first: Bool) -> Step {
   }
 
   var sums = List<Sum>()
-  if group.measure != :half or group.pieces.size > 1 {
-    sums.push(equation(factors(pie, group), share))
-  }
+  if group.measure != :half { sums.push(equation(factors(pie, group), share)) }
 
   if move.is_removal or not is_first {
     sign = if move.is_removal { "−" } else { "+" }

@@ -12,18 +12,24 @@ pub fn Spot.plus(self, other: Spot) -> Spot { Spot { x: @x + other.x, y: @y + ot
 pub fn Spot.minus(self, other: Spot) -> Spot { Spot { x: @x - other.x, y: @y - other.y } }
 pub fn Spot.times(self, factor: F64) -> Spot { Spot { x: @x * factor, y: @y * factor } }
 pub fn Spot.dot(self, other: Spot) -> F64 { @x * other.x + @y * other.y }
+pub fn Spot.distance(self, other: Spot) -> F64 { (@x - other.x).hypot(@y - other.y) }
 pub fn Spot.midway_to(self, other: Spot) -> Spot { @plus(other).times(0.5) }
 
 // The move of length 1 that heads for another spot.
-pub fn Spot.heading(self, to: Spot) -> Spot {
-  way = to.minus(self)
-  way.times(1.0 / way.dot(way).sqrt())
-}
+pub fn Spot.heading(self, to: Spot) -> Spot { to.minus(self).times(1.0 / @distance(to)) }
 
 // A quarter turn clockwise. That takes the heading of a pie's side to the way out of the pie.
 pub fn Spot.turned(self) -> Spot { Spot { x: -@y, y: @x } }
 
 const style: Html = embed "style.svg"
+
+// The stripes on a piece that's taken away, which show in black and white too.
+pub const hatching: Html = """
+  <pattern id="hatching" width="7" height="7" patternUnits="userSpaceOnUse" patternTransform="rotate(35)">
+  <rect width="7" height="7" fill="white"/><rect width="1.8" height="7" fill="#e58a8a"/>
+  </pattern>
+
+  """
 
 fn number(value: F64) -> Text { value.to_fixed(2).without_trailing_zeros() }
 
@@ -45,6 +51,16 @@ pub fn circle(class: Str, center: Spot, radius: F64) -> Html {
 // The text is centered on `at`, which is on its baseline.
 pub fn text(class: Str, at: Spot, size: F64, words: Str) -> Html {
   "<text class=\"{class}\" x=\"{number(at.x)}\" y=\"{number(at.y)}\" font-size=\"{number(size)}\">{words}</text>\n"
+}
+
+// Where a line of digits has its baseline, if it's to be centered on a spot.
+pub fn baseline(center: Spot, size: F64) -> Spot { Spot { x: center.x, y: center.y + 0.36 * size } }
+
+// A few digits on a patch that hides whatever is behind them.
+pub fn label(class: Str, center: Spot, size: F64, digits: Str) -> Html {
+  half = Spot { x: 0.25 * size * F64(digits.size), y: 0.0 }
+  patch: Html = "<g stroke-width=\"{number(1.15 * size)}\">{line("patch", center.minus(half), center.plus(half))}</g>\n"
+  group(class, [patch, text("bold", baseline(center, size), size, digits)])
 }
 
 pub fn group(class: Str, parts: [Html]) -> Html { "<g class=\"{class}\">\n{parts}</g>\n" }

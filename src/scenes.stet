@@ -1,0 +1,130 @@
+// Draws the picture for one step of an explanation.
+import markup
+import ./fraction { Fraction }
+import ./geometry { Line, Polygon }
+import ./pieces { Measure, Piece }
+import ./puzzle { Puzzle }
+import ./steps { Scene }
+import ./svg { Spot }
+import ./view { View }
+
+pub fn draw(view: View, puzzle: Puzzle, scene: Scene) -> Html {
+  sliced = puzzle.sliced
+  figure = view.figure(sliced.figure)
+  shaded = sliced.shapes(puzzle.shaded)
+  parts: List<Html> = match scene {
+    :dividing(triangles) => [
+      view.polygons("held", shaded),
+      view.polygons("tile", triangles),
+      figure,
+    ]
+    :counting(triangles, counted) => [
+      view.polygons("shaded", shaded),
+      view.polygons("tile", triangles),
+      figure,
+      numbers(view, counted),
+    ]
+    :comparing(group) => {
+      piece = group.pieces[0]
+      twin = piece.twin else panic("a bow tie has a twin")
+      :bow_tie(base, twin_base) = group.measure else panic("only bow ties are compared")
+      [
+        view.polygons("compared", [piece.shape, twin]),
+        figure,
+        measures(view, piece.shape, group.measure),
+        measures(view, twin, :bow_tie(twin_base, base)),
+      ]
+    }
+    :moving(move, held_before) => {
+      shapes = move.group.pieces.map(piece => piece.shape)
+      [
+        view.polygons("held", sliced.shapes(held_before & ~move.group.regions)),
+        view.polygons(if move.is_removal { "removed" } else { "shaded" }, shapes),
+        figure,
+        view.polygons(if move.is_removal { "removed-edge" } else { "added-edge" }, shapes),
+        measures(view, shapes[0], move.group.measure),
+      ]
+    }
+  }
+
+  svg.group("small", parts)
+}
+
+// Numbers the triangles in reading order, each in the largest circle that it holds.
+fn numbers(view: View, triangles: [Polygon]) -> Html {
+  circles = triangles
+    .map(triangle => incircle(triangle.corners.map(corner => view.spot(corner))))
+    .sorted_by(((center, _)) => (center.y.round(), center.x))
+
+  var labels = List<Html>()
+  for index, (center, radius) in circles {
+    size = min(1.35 * radius, 22.0)
+    labels.push(svg.text("count", svg.baseline(center, size), size, "{index + 1}"))
+  }
+
+  Html.join(labels)
+}
+
+fn incircle(corners: [Spot]) -> (Spot, F64) {
+  var weighted = Spot { x: 0.0, y: 0.0 }, perimeter = 0.0
+  for index, corner in corners {
+    opposite = corners[(index + 1) % 3].distance(corners[(index + 2) % 3])
+    weighted = weighted.plus(corner.times(opposite))
+    perimeter += opposite
+  }
+
+  center = weighted.times(1.0 / perimeter)
+  (center, center.minus(corners[0]).dot(corners[0].heading(corners[1]).turned()).abs())
+}
+
+// Shows where a piece's measures are taken, and what they are.
+fn measures(view: View, shape: Polygon, measure: Measure) -> Html {
+  parts: List<Html> = match measure {
+    :half => [svg.circle("center", view.center, 4.0)]
+    :triangle(base, height) => [altitude(view, shape, height), length(view, shape.edge(0), base)]
+    :bow_tie(base, twin_base) => [
+      altitude(view, shape, pieces.bow_tie_height(base, twin_base)),
+      length(view, shape.edge(0), base),
+    ]
+    :strip(base, top) => [
+      view.line("helper", Line { from: shape.corner(0), to: shape.corner(2) }),
+      length(view, shape.edge(0), base),
+      length(view, shape.edge(2), top),
+    ]
+  }
+
+  Html.join(parts)
+}
+
+// Labels a length on the rim from outside the pie.
+fn length(view: View, edge: Line, value: Fraction) -> Html {
+  from = view.spot(edge.from)
+  to = view.spot(edge.to)
+  outward = from.heading(to).turned()
+  size = label_size(view)
+  gap = Spot { x: outward.x * 1.7 * size, y: outward.y * 1.25 * size }
+  Html.join([
+    svg.line("base", from, to),
+    svg.label("base-label", from.midway_to(to).plus(gap), size, "{value}"),
+  ])
+}
+
+// Drops a line from the tip to the base, which is extended if the line lands beyond it.
+fn altitude(view: View, triangle: Polygon, height: Fraction) -> Html {
+  start = view.spot(triangle.corner(0))
+  tip = view.spot(triangle.corner(2))
+  along = start.heading(view.spot(triangle.corner(1)))
+  foot = start.plus(along.times(tip.minus(start).dot(along)))
+
+  // A label on a short line would hide it, and the triangle too.
+  size = label_size(view)
+  aside = if foot.minus(view.center).dot(along) > 0.0 { -1.3 } else { 1.3 }
+  shift = if tip.distance(foot) < 4.0 * size { aside * size } else { 0.0 }
+  Html.join([
+    svg.line("helper", start, foot),
+    svg.line("height", tip, foot),
+    svg.label("height-label", tip.midway_to(foot).plus(along.times(shift)), size, "{height}"),
+  ])
+}
+
+fn label_size(view: View) -> F64 { 7.5 + view.height / 32.0 }
