@@ -33,7 +33,24 @@ fn Group.suits(self, held: RegionSet) -> Bool {
   overlap == 0 or overlap == @regions
 }
 
-pub fn Plan.step_count(self) -> Int { @moves.sum(move => move.group.step_count()) }
+// Whether a move comes with a step that finds its height. That step gives the heights of both
+// halves of a bow tie, so it isn't repeated for a later move with the same two bases.
+pub fn Plan.finds_height(self, index: Int) -> Bool {
+  :bow_tie(base, twin_base) = @moves[index].group.measure else return false
+  not @moves[..index].any(earlier => {
+    earlier.group.measure == :bow_tie(base, twin_base)
+      or earlier.group.measure == :bow_tie(twin_base, base)
+  })
+}
+
+pub fn Plan.step_count(self) -> Int {
+  var count = 0
+  for index in 0..@moves.size {
+    count += if @finds_height(index) { 2 } else { 1 }
+  }
+
+  count
+}
 
 pub fn Plan.start(self, sliced: SlicedPie) -> Tally {
   if @moves[0].is_removal {
@@ -74,7 +91,8 @@ fn groups_of(easy: [Piece]) -> List<Group> {
 // The last move of a shortest plan for a set of regions. The two starting sets have none.
 type Arrival = start | by_group(Size)
 
-// The shortest plans for all the sets that can be reached in some number of steps.
+// The shortest plans for all the sets that can be reached in some number of steps. It allows two
+// steps for every bow tie, so a plan that uses one twice comes out a step shorter than that.
 pub type Planner { groups: List<Group>, arrivals: Map<RegionSet, Arrival> }
 
 pub fn Planner.new(sliced: SlicedPie, max_steps: Int) -> Planner {

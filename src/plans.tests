@@ -26,6 +26,13 @@ test "a bow tie takes two steps" {
   expect Planner(pink, 2).plan_for(samples.bottom(pink))?.step_count() == 2
 }
 
+test "both halves of a bow tie share the step that finds their heights" {
+  pink = samples.pink_triangle()
+  both = pieces.find(pink).filter(piece => piece.twin is not none).map(piece => piece.regions)
+  plan = Planner(pink, 4).plan_for(both[0] | both[1]) else panic("no plan")
+  expect plan.moves.size == 2 and plan.step_count() == 3
+}
+
 test "no plan is given for nothing, for everything, or for the tilted square" {
   tilted = samples.tilted_square()
   planner = Planner(tilted, 6)
