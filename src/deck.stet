@@ -10,13 +10,16 @@ import ./shading
 import ./sketch
 
 // How many usable figures compete for each card.
-const handful = 24
+const handful = 10
 
 // After this many sketches for one card, the best so far is taken, if there's any.
 const patience = 20_000
 
 // How many of the latest cards a new one tries to differ from.
 const memory = 8
+
+// Chance adds less than this to a score. Without it, every deck would open with the same favorites.
+const luck = 6
 
 pub type Dealer {
   rng: Rng,
@@ -56,7 +59,7 @@ fn Dealer.gather(edit self, pie: Pie) -> List<Entry> {
   entries
 }
 
-fn Dealer.best_shading(self, sliced: SlicedPie) -> Entry? {
+fn Dealer.best_shading(edit self, sliced: SlicedPie) -> Entry? {
   shadings = shading.candidates(sliced)
   if shadings.is_empty() { return none }
   explainer = Explainer(sliced, @max_steps)
@@ -64,17 +67,24 @@ fn Dealer.best_shading(self, sliced: SlicedPie) -> Entry? {
   entries = shadings.filter_map(shaded => {
     explanation = try explainer.explain(shaded)
     answer = sliced.share(shaded)
-    clutter = 3 * families.count(family => (family & shaded) != 0) + sliced.figure.cuts.size
-    score =
-      surprise(sliced, shaded) + depth(explanation) - clutter - @staleness(answer, explanation)
+    appeal = looks(sliced, families, shaded) + surprise(sliced, shaded) + depth(explanation)
+    score = appeal - @staleness(answer, explanation) + @rng.below(luck)
     Entry { sliced, shaded, explanation, score }
   })
 
   entries.max_by(entry => entry.score)
 }
 
-// Scores are a matter of taste, and were set by looking at decks. This one favors a small fraction
-// that comes out of awkward regions.
+// Scores are a matter of taste, and were set by looking at decks. This one favors symmetry, cuts
+// that cross, and few kinds of shaded region.
+fn looks(sliced: SlicedPie, families: [RegionSet], shaded: RegionSet) -> Int {
+  copies = sliced.regions.size.ceil_div(families.size)
+  crossings = sliced.regions.size - sliced.figure.cuts.size - 1
+  kinds = families.count(family => (family & shaded) != 0)
+  2 * min(copies, 3) + min(crossings, 3) - 4 * kinds
+}
+
+// Favors a small fraction that comes out of awkward regions.
 fn surprise(sliced: SlicedPie, shaded: RegionSet) -> Int {
   answer = sliced.share(shaded)
   canceled = sliced.common_denominator() / answer.denominator
@@ -84,7 +94,7 @@ fn surprise(sliced: SlicedPie, shaded: RegionSet) -> Int {
 // Favors an explanation with an idea in it over one that only adds up what's shaded.
 fn depth(explanation: Explanation) -> Int {
   match explanation {
-    :by_triangles(triangles) => if 12 <= triangles.size <= 36 { 8 } else { 4 }
+    :by_triangles(triangles) => if 12 <= triangles.size <= 36 { 5 } else { 2 }
     :by_pieces(plan) => {
       has_idea = plan.moves.any(move => move.is_removal or move.group.measure is :bow_tie(_, _))
       2 * plan.step_count() + if has_idea { 2 } else { -4 }

@@ -34,11 +34,13 @@ pub fn attempt(edit rng: Rng, pie: Pie) -> SlicedPie? {
   if is_legible(sliced) { sliced } else { none }
 }
 
-// The symmetry that the figure will have: none, a mirror or a turn.
+// The symmetry that the figure will have: none, a mirror or a turn. Few figures match
+// themselves after a small turn, so those come up seldom, or every deck would have them.
 fn random_motion(edit rng: Rng, pie: Pie) -> Motion {
-  match rng.below(5) {
+  match rng.below(6) {
     0 | 1 => Motion { turns: 0 }
-    2 => Motion { turns: rng.below(2), is_flipped: true }
+    2 | 3 => Motion { turns: rng.below(2), is_flipped: true }
+    4 => Motion { turns: pie.sides / 2 }
     else => Motion { turns: rng.between(1, pie.sides / 2) }
   }
 }
