@@ -1,0 +1,16 @@
+#!/bin/sh
+# Asks the built program, $PROGRAM, for more one-step squares than there are. It takes a minute.
+set -eu
+folder=$(mktemp -d)
+trap 'rm -r "$folder"' EXIT
+
+code=0
+"$PROGRAM" -n 100000 --shape square --steps 1 --seed 1 -o "$folder/cards" \
+  > "$folder/key" 2> "$folder/errors" || code=$?
+test "$code" = 1
+
+# It says how far it got, and keeps those cards.
+made=$(grep -c '^Card ' "$folder/key")
+test "$made" -ge 200
+grep -qx "shaded: stopped after $made cards, as no new square puzzle turned up" "$folder/errors"
+test "$(ls "$folder/cards" | wc -l)" = $((2 * made))
