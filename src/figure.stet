@@ -33,6 +33,9 @@ pub fn Cut.moved(self, pie: Pie, motion: Motion) -> Cut {
 // The number of places from one mark to the next on a side. The marks are evenly spaced, and as few
 // as the cuts allow.
 pub fn Figure.spacing(self, side: Int) -> Int {
+  claim result > 0 and places_per_side % result == 0
+  claim every cut in @cuts { fits(cut.from, side, result) and fits(cut.to, side, result) }
+
   for spacing in [12, 6, 4, 3, 2] {
     if @cuts.all(cut => fits(cut.from, side, spacing) and fits(cut.to, side, spacing)) {
       return spacing
@@ -52,6 +55,10 @@ pub fn Figure.marks(self) -> List<Int> {
 
   var marks = List<Int>()
   for place in 0..@pie.places() {
+    invariant every cut in @cuts {
+      (cut.from >= place or marks.has(cut.from)) and (cut.to >= place or marks.has(cut.to))
+    }
+
     if place % @spacing(place / places_per_side) == 0 { marks.push(place) }
   }
 

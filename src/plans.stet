@@ -43,9 +43,18 @@ pub fn Plan.finds_height(self, index: Int) -> Bool {
   })
 }
 
+pub spec fn Plan.steps_before(self, index: Int) -> Int {
+  if index <= 0 or index > @moves.size { return 0 }
+  @steps_before(index - 1) + if @finds_height(index - 1) { 2 } else { 1 }
+}
+
 pub fn Plan.step_count(self) -> Int {
+  claim result == @steps_before(@moves.size)
+
   var count = 0
   for index in 0..@moves.size {
+    invariant count == @steps_before(index)
+
     count += if @finds_height(index) { 2 } else { 1 }
   }
 
