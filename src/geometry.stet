@@ -37,16 +37,27 @@ pub fn Line.separates(self, a: Point, b: Point) -> Bool {
 // Returns the point that's `part / whole` of the way from a to b, if that's on the lattice.
 pub fn between(a: Point, b: Point, part: Int, whole: Int) -> Point? {
   require 0 <= part <= whole, whole > 0
+  claim if result is some(point) { wedge(a, point) + wedge(point, b) == wedge(a, b) }
 
   across = i128(b.x - a.x) * part
   up = i128(b.y - a.y) * part
   if across % whole != 0 or up % whole != 0 { return none }
-  Point { x: a.x + Int(across / whole), y: a.y + Int(up / whole) }
+  point = Point { x: a.x + Int(across / whole), y: a.y + Int(up / whole) }
+  proof stays_in_line(b.x - a.x, b.y - a.y, point.x - a.x, point.y - a.y, part, whole)
+  point
+}
+
+proof fn stays_in_line(x: Int, y: Int, scaled_x: Int, scaled_y: Int, part: Int, whole: Int) {
+  require whole > 0, scaled_x * whole == x * part, scaled_y * whole == y * part
+  claim scaled_x * y == scaled_y * x
+
+  prove scaled_x * y * whole == scaled_y * x * whole
 }
 
 // Returns where the line crosses the way from a to b, if that's on the lattice.
 pub fn Line.crossing(self, a: Point, b: Point) -> Point? {
   require @separates(a, b)
+  claim if result is some(point) { wedge(a, point) + wedge(point, b) == wedge(a, b) }
 
   before = @offset(a).abs()
   between(a, b, before, before + @offset(b).abs())
@@ -63,10 +74,30 @@ pub fn Polygon.edges(self) -> List<Line> { List.filled_by(@corners.size, index =
 
 fn cross(a: Point, b: Point) -> Int { a.x * b.y - a.y * b.x }
 
+spec fn wedge(a: Point, b: Point) -> Int { a.x * b.y - a.y * b.x }
+
+// The area that a line from the center sweeps as its end follows a path.
+spec fn swept(path: [Point]) -> Int {
+  if path.size < 2 { return 0 }
+  swept(path[..path.size - 1]) + wedge(path[path.size - 2], path[path.size - 1])
+}
+
+// The area inside a ring of corners, as claims speak of it.
+pub spec fn enclosed(ring: [Point]) -> Int {
+  if ring.size == 0 { 0 } else { swept(ring) + wedge(ring[ring.size - 1], ring[0]) }
+}
+
 // The area by the shoelace formula. Its unit is half a lattice cell, which keeps it whole.
 pub fn Polygon.area(self) -> Int {
+  claim result == enclosed(@corners)
+
   var total = cross(@corners[@corners.size - 1], @corners[0])
-  for index in 1..@corners.size { total += cross(@corners[index - 1], @corners[index]) }
+  for index in 1..@corners.size {
+    invariant total == swept(@corners[..index]) + wedge(@corners[@corners.size - 1], @corners[0])
+
+    total += cross(@corners[index - 1], @corners[index])
+  }
+
   total
 }
 
@@ -77,8 +108,19 @@ pub fn Polygon.covers(self, inner: Polygon) -> Bool {
 
 // Returns the corners with the line's crossings put in between, or none if one is off the lattice.
 fn Polygon.with_crossings(self, line: Line) -> List<Point>? {
+  claim if result is some(ring) { enclosed(ring) == enclosed(@corners) }
+
   var ring = List<Point>()
   for index, corner in @corners {
+    invariant if index == 0 {
+      ring.size == 0
+    } else {
+      ring.size > 0
+        and ring[0] == @corners[0]
+        and swept(ring) + wedge(ring[ring.size - 1], @corners[index % @corners.size])
+          == swept(@corners[..index]) + wedge(@corners[index - 1], @corners[index % @corners.size])
+    }
+
     ring.push(corner)
     next = @corner(index + 1)
     if line.separates(corner, next) { ring.push(try line.crossing(corner, next)) }
@@ -89,6 +131,10 @@ fn Polygon.with_crossings(self, line: Line) -> List<Point>? {
 
 // Cuts the polygon in two. The part that's left of the line comes first.
 pub fn Polygon.split(self, line: Line) -> Split {
+  claim if result is :parts(left, right) {
+    enclosed(left.corners) + enclosed(right.corners) == enclosed(@corners)
+  }
+
   has_left = @corners.any(point => line.offset(point) > 0)
   has_right = @corners.any(point => line.offset(point) < 0)
   if not (has_left and has_right) { return :missed }
@@ -98,5 +144,40 @@ pub fn Polygon.split(self, line: Line) -> Split {
   last = ring.find_last_where(point => line.offset(point) == 0) else panic("the line comes out")
   inner = Polygon { corners: ring[first..last + 1] }
   outer = Polygon { corners: ring[last..] + ring[..first + 1] }
+  proof chord_keeps_area(ring, first, last)
   if line.offset(ring[first + 1]) > 0 { :parts(inner, outer) } else { :parts(outer, inner) }
+}
+
+// The two parts run along the chord in opposite directions, so it cancels out.
+proof fn chord_keeps_area(ring: [Point], first: Int, last: Int) {
+  require 0 <= first <= last < ring.size
+  claim enclosed(ring[first..last + 1]) + enclosed(ring[last..] + ring[..first + 1])
+    == enclosed(ring)
+
+  swept_in_two(ring, last)
+  swept_in_two(ring[..last + 1], first)
+  prove ring[..last + 1][..first + 1] == ring[..first + 1]
+  prove ring[..last + 1][first..] == ring[first..last + 1]
+  swept_joined(ring[last..], ring[..first + 1])
+}
+
+proof fn swept_in_two(path: [Point], at: Int) {
+  require 0 <= at < path.size
+  claim swept(path) == swept(path[..at + 1]) + swept(path[at..])
+
+  if at < path.size - 1 {
+    shorter = path[..path.size - 1]
+    swept_in_two(shorter, at)
+    prove shorter[..at + 1] == path[..at + 1]
+    prove shorter[at..] == path[at..][..path.size - at - 1]
+  }
+}
+
+proof fn swept_joined(a: [Point], b: [Point]) {
+  require a.size > 0, b.size > 0
+  claim swept(a + b) == swept(a) + wedge(a[a.size - 1], b[0]) + swept(b)
+
+  swept_in_two(a + b, a.size)
+  prove (a + b)[a.size..] == b
+  prove (a + b)[..a.size + 1][..a.size] == a
 }

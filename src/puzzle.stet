@@ -1,6 +1,7 @@
 // A puzzle that's fit to print. This module is the only way to make one.
 import ./explanation { Explanation }
 import ./fraction { Fraction }
+import ./geometry
 import ./regions { RegionSet, SlicedPie }
 
 pub type Puzzle {
@@ -9,7 +10,9 @@ pub type Puzzle {
   pub readonly answer: Fraction,
   pub readonly explanation: Explanation,
 }
-  claim @answer == @sliced.share(@shaded)
+  // The answer is exactly the shaded area over the pie's.
+  claim @answer.numerator * geometry.enclosed(@sliced.figure.pie.outline().corners)
+    == regions.area_of(@sliced.regions, @shaded) * @answer.denominator
   claim @explanation.shows(@sliced, @shaded, @answer)
 
 // Returns none if the explanation is too long.
