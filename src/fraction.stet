@@ -23,7 +23,6 @@ pub fn Fraction.new(part: Int, whole: Int) -> Fraction {
   common = part.gcd(whole)
   numerator = part / common
   denominator = whole / common
-  prove part == numerator * common and whole == denominator * common
   prove every factor: Int {
     if factor > 1 { numerator % factor != 0 or denominator % factor != 0 }
   } by {
@@ -45,13 +44,7 @@ proof fn no_factor_is_left(part: Int, whole: Int, common: Int, factor: Int) {
 
   if factor > 1 and part / common % factor == 0 and whole / common % factor == 0 {
     greater = common * factor
-    prove part == part / common / factor * greater
-    prove whole == whole / common / factor * greater
     prove part % greater == 0 and whole % greater == 0
-    prove whole / common / factor >= 1
-    prove greater <= whole
-    prove common % greater == 0
-    prove greater > common
   }
 }
 

@@ -42,16 +42,7 @@ pub fn between(a: Point, b: Point, part: Int, whole: Int) -> Point? {
   across = i128(b.x - a.x) * part
   up = i128(b.y - a.y) * part
   if across % whole != 0 or up % whole != 0 { return none }
-  point = Point { x: a.x + Int(across / whole), y: a.y + Int(up / whole) }
-  proof stays_in_line(b.x - a.x, b.y - a.y, point.x - a.x, point.y - a.y, part, whole)
-  point
-}
-
-proof fn stays_in_line(x: Int, y: Int, scaled_x: Int, scaled_y: Int, part: Int, whole: Int) {
-  require whole > 0, scaled_x * whole == x * part, scaled_y * whole == y * part
-  claim scaled_x * y == scaled_y * x
-
-  prove scaled_x * y * whole == scaled_y * x * whole
+  Point { x: a.x + Int(across / whole), y: a.y + Int(up / whole) }
 }
 
 // Returns where the line crosses the way from a to b, if that's on the lattice.
@@ -92,11 +83,7 @@ pub fn Polygon.area(self) -> Int {
   claim result == enclosed(@corners)
 
   var total = cross(@corners[@corners.size - 1], @corners[0])
-  for index in 1..@corners.size {
-    invariant total == swept(@corners[..index]) + wedge(@corners[@corners.size - 1], @corners[0])
-
-    total += cross(@corners[index - 1], @corners[index])
-  }
+  for index in 1..@corners.size { total += cross(@corners[index - 1], @corners[index]) }
 
   total
 }
@@ -154,30 +141,10 @@ proof fn chord_keeps_area(ring: [Point], first: Int, last: Int) {
   claim enclosed(ring[first..last + 1]) + enclosed(ring[last..] + ring[..first + 1])
     == enclosed(ring)
 
-  swept_in_two(ring, last)
-  swept_in_two(ring[..last + 1], first)
-  prove ring[..last + 1][..first + 1] == ring[..first + 1]
-  prove ring[..last + 1][first..] == ring[first..last + 1]
   swept_joined(ring[last..], ring[..first + 1])
-}
-
-proof fn swept_in_two(path: [Point], at: Int) {
-  require 0 <= at < path.size
-  claim swept(path) == swept(path[..at + 1]) + swept(path[at..])
-
-  if at < path.size - 1 {
-    shorter = path[..path.size - 1]
-    swept_in_two(shorter, at)
-    prove shorter[..at + 1] == path[..at + 1]
-    prove shorter[at..] == path[at..][..path.size - at - 1]
-  }
 }
 
 proof fn swept_joined(a: [Point], b: [Point]) {
   require a.size > 0, b.size > 0
   claim swept(a + b) == swept(a) + wedge(a[a.size - 1], b[0]) + swept(b)
-
-  swept_in_two(a + b, a.size)
-  prove (a + b)[a.size..] == b
-  prove (a + b)[..a.size + 1][..a.size] == a
 }

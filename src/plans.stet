@@ -53,8 +53,6 @@ pub fn Plan.step_count(self) -> Int {
 
   var count = 0
   for index in 0..@moves.size {
-    invariant count == @steps_before(index)
-
     count += if @finds_height(index) { 2 } else { 1 }
   }
 

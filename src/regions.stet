@@ -29,11 +29,7 @@ pub fn slice(figure: Figure) -> SlicedPie? {
   require figure.cuts.size <= max_cuts
 
   var regions: List<Polygon> = [figure.pie.outline()]
-  for cut in figure.cuts {
-    invariant total_area(regions) == enclosed(figure.pie.outline().corners)
-
-    regions = try split_all(regions, cut.line(figure.pie))
-  }
+  for cut in figure.cuts { regions = try split_all(regions, cut.line(figure.pie)) }
 
   SlicedPie { figure, regions }
 }

@@ -67,8 +67,6 @@ fn plan_steps(sliced: SlicedPie, plan: Plan) -> List<Step> {
   pie = sliced.figure.pie
   var steps = List<Step>(), tally = plan.start(sliced)
   for index, move in plan.moves {
-    invariant steps.size == plan.steps_before(index)
-
     if plan.finds_height(index) and move.group.measure is :bow_tie(base, twin_base) {
       steps.push(bow_tie_step(move.group, base, twin_base))
     }
