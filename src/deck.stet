@@ -38,7 +38,8 @@ pub fn Dealer.deal(edit self, pie: Pie) -> Puzzle? {
   claim if result is some(dealt) { dealt.explanation.step_count() <= @max_steps }
 
   best = try @gather(pie).max_by(entry => entry.score)
-  dealt = try Puzzle.within(@max_steps, best.sliced, best.shaded, best.explanation)
+  dealt = Puzzle.within(@max_steps, best.sliced, best.shaded, best.explanation)
+    else panic("the searches keep within the steps")
   @used.add((pie, dealt.sliced.figure.standard_cuts()))
   @recent.push_back(dealt)
   if @recent.size > memory { _ = @recent.pop_front() }
