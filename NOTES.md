@@ -16,3 +16,18 @@
 6. The explanation is true: its triangles really are identical, its pieces really have the sizes
    that it gives, and it ends with just what's shaded.
 7. The same seed and options give me the same cards again.
+
+## Other rules
+- Counting triangles takes two steps: divide, then count. So `--steps 1` only gives easy pieces.
+- Pieces with the same measures are taken away or added together, in one step. Finding a height
+  from similar triangles is one more, and isn't repeated on a card for the same two bases.
+- The search stops at six steps, which is what a back holds, so a larger `--steps` acts as 6.
+- A card gives the shortest explanation that was found, and counting wins a tie. Nobody is asked to
+  count more than 54 triangles.
+- A figure has 2 to 8 cuts and 4 to 21 regions, with no specks or very short edges. Each side has at
+  most four equal parts, and no more than its cuts need.
+- Every cut borders the shading somewhere, and the shading is as symmetric as the cuts.
+- No two cards of a run have the same cuts, even turned or flipped. Different seeds may share a card.
+- A larger `--count` keeps the first cards the same. From 100 on, file names get more digits.
+- A run removes nothing, so cards from an earlier, larger run stay in the folder. The seed at the
+  foot of each side tells them apart.
