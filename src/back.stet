@@ -18,7 +18,7 @@ table layout_for(step_count: Int) -> Layout {
   1    => Layout { columns: 1, picture: 420.0, font: 25.0, is_beside: false }
   2    => Layout { columns: 1, picture: 310.0, font: 22.0, is_beside: true }
   3    => Layout { columns: 1, picture: 195.0, font: 20.0, is_beside: true }
-  4    => Layout { columns: 2, picture: 190.0, font: 16.0, is_beside: false }
+  4    => Layout { columns: 2, picture: 180.0, font: 15.0, is_beside: false }
   else => Layout { columns: 2, picture: 135.0, font: 13.0, is_beside: true }
 }
 
@@ -77,12 +77,15 @@ fn panel(
     Spot { x: cell.x / 2.0, y: box.y / 2.0 + 0.5 * layout.font }
   }
 
-  var column = if layout.is_beside {
-    Column {
+  column = if layout.is_beside {
+    trial = Column {
       middle: corner.x + (box.x + cell.x) / 2.0,
       width: cell.x - box.x - 10.0,
-      top: corner.y + cell.y / 2.0 - 4.0 * layout.font,
+      top: 0.0,
     }
+
+    height = caption(step, layout.font, trial).top
+    Column { ..trial, top: corner.y + (cell.y - height) / 2.0 }
   } else {
     Column {
       middle: corner.x + cell.x / 2.0,
@@ -91,8 +94,6 @@ fn panel(
     }
   }
 
-  column.add_words("words", layout.font, step.words)
-  for sum in step.sums { column.add_sum("sum", layout.font, sum) }
   view = View { pie: puzzle.sliced.figure.pie, center: corner.plus(center), height: layout.picture }
   badge = corner.plus(Spot { x: 15.0, y: 20.0 })
   svg.group("step", [
@@ -100,6 +101,12 @@ fn panel(
     scenes.draw(view, puzzle, step.scene),
     svg.circle("badge", badge, 13.0),
     svg.text("badge-number bold", svg.baseline(badge, 16.0), 16.0, "{number}"),
-    Html.join(column.parts),
+    Html.join(caption(step, layout.font, column).parts),
   ])
+}
+
+fn caption(step: Step, font: F64, take column: Column) -> Column {
+  column.add_words("words", font, step.words)
+  for sum in step.sums { column.add_sum("sum", font, sum) }
+  column
 }

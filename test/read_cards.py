@@ -99,6 +99,15 @@ def check_step(step):
         assert left is None or covers_share(step, kept, total), "a picture doesn't match its sum"
 
 
+def check_room(steps):
+    """Each step's writing stays below its own rule and above the next, or the note at the foot."""
+    tops = [shapes(step, "frame")[0][0][1] for step in steps]
+    for step, top in zip(steps, tops):
+        bottom = min((other for other in tops if other > top), default=950)
+        for node in named(step, "words") + named(step, "term"):
+            assert top + float(node.get("font-size")) < float(node.get("y")) < bottom, "it overflows"
+
+
 def check_card(front_path, max_steps):
     back = xml.parse(str(front_path).replace("front", "back")).getroot()
     top, bottom = (int(node.text) for node in named(named(back, "answer")[0], "term"))
@@ -108,6 +117,7 @@ def check_card(front_path, max_steps):
 
     steps = named(back, "step")
     assert 1 <= len(steps) <= max_steps
+    check_room(steps)
     for step in steps:
         check_step(step)
     if sums := named(steps[-1], "sum"):
