@@ -1,6 +1,5 @@
 #!/usr/bin/env python3
 """Reads the saved cards as a teacher with a ruler would, using nothing but the SVG files."""
-import itertools
 import math
 import os
 import re
@@ -9,59 +8,12 @@ import xml.etree.ElementTree as xml
 from fractions import Fraction
 from pathlib import Path
 
-BLUR = 0.03  # Coordinates are written to two places.
-
-
-def named(root, name):
-    return [node for node in root.iter() if name in node.get("class", "").split()]
-
-
-def shapes(root, name):
-    return [
-        [tuple(map(float, pair.split(","))) for pair in node.get("points").split()]
-        for node in named(root, name)
-    ]
-
-
-def edges(ring):
-    return list(zip(ring, ring[1:] + ring[:1]))
-
-
-def area(ring):
-    return abs(sum(a[0] * b[1] - a[1] * b[0] for a, b in edges(ring))) / 2
-
-
-def is_on(point, a, b):
-    off_line = 2 * area([a, b, point]) / math.dist(a, b)
-    return off_line < BLUR and max(math.dist(a, point), math.dist(b, point)) < math.dist(a, b) + BLUR
+from exact import Pie, area, edges
+from pictures import BLUR, Picture, named, shapes
 
 
 def covers_share(picture, rings, share):
     return abs(sum(map(area, rings)) / area(shapes(picture, "rim")[0]) - share) < 0.001
-
-
-def check_front(front, answer):
-    [rim] = shapes(front, "rim")
-    dots = [(float(node.get("cx")), float(node.get("cy"))) for node in named(front, "mark")]
-    cuts = shapes(front, "cut")
-    assert all(end in dots for cut in cuts for end in cut), "a cut ends off the dots"
-    assert all(corner in dots for corner in rim), "a corner has no dot"
-
-    # Each length between two neighboring dots, with the number of ticks across it.
-    ticks = [((a[0] + b[0]) / 2, (a[1] + b[1]) / 2) for a, b in shapes(front, "tick")]
-    lengths = []
-    for start, end in edges(rim):
-        row = sorted((dot for dot in dots if is_on(dot, start, end)), key=lambda d: math.dist(start, d))
-        for a, b in zip(row, row[1:]):
-            assert abs(math.dist(a, b) * (len(row) - 1) - math.dist(start, end)) < 4 * BLUR
-            lengths.append((math.dist(a, b), sum(is_on(tick, a, b) for tick in ticks)))
-    for (first, first_ticks), (second, second_ticks) in itertools.combinations(lengths, 2):
-        assert first_ticks > 0 and (abs(first - second) < BLUR) == (first_ticks == second_ticks)
-
-    shaded = shapes(front, "shaded")
-    for a, b in (edge for region in shaded for edge in edges(region)):
-        assert any(is_on(a, *line) and is_on(b, *line) for line in cuts + edges(rim))
-    assert covers_share(front, shaded, answer), "the answer isn't what's shaded"
 
 
 def sides_of(written_sum):
@@ -113,9 +65,19 @@ def check_card(front_path, max_steps):
     top, bottom = (int(node.text) for node in named(named(back, "answer")[0], "term"))
     assert math.gcd(top, bottom) == 1 and 0 < top < bottom <= 12
     answer = Fraction(top, bottom)
-    check_front(xml.parse(front_path).getroot(), answer)
+
+    front = Picture(xml.parse(front_path).getroot())
+    pie = Pie(front.sides, front.cuts)
+    shaded = front.regions(pie, "shaded")
+    assert pie.share(shaded) == answer, "the answer isn't what's shaded"
+
+    heading, *pictures = map(Picture, named(back, "small"))
+    for picture in [heading, *pictures]:
+        assert picture.givens == front.givens, "the back shows another figure"
+    assert heading.regions(pie, "shaded") == shaded, "the back shades other regions"
 
     steps = named(back, "step")
+    assert [named(step, "small") for step in steps] == [[picture.node] for picture in pictures]
     assert 1 <= len(steps) <= max_steps
     check_room(steps)
     for step in steps:
