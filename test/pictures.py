@@ -63,6 +63,9 @@ class Picture:
             assert (abs(first - second) < BLUR) == (first_ticks == second_ticks), "the ticks mislead"
         return places, counts
 
+    def from_center(self, spot):
+        return (spot[0] - self.center[0], spot[1] - self.center[1])
+
     def spot(self, point):
         """Where a point of the model belongs on the page."""
         half, corner = math.pi / self.sides, 2 * math.pi / self.sides

@@ -1,5 +1,6 @@
 #!/usr/bin/env python3
 """Reads the saved cards as a teacher with a ruler would, using nothing but the SVG files."""
+import itertools
 import math
 import os
 import re
@@ -8,12 +9,26 @@ import xml.etree.ElementTree as xml
 from fractions import Fraction
 from pathlib import Path
 
-from exact import Pie, area, edges
+from exact import Pie, area, edges, is_inside, middle, turn
 from pictures import BLUR, Picture, named, shapes
+
+NAMES = {4: "square", 6: "hexagon"}
 
 
 def covers_share(picture, rings, share):
     return abs(sum(map(area, rings)) / area(shapes(picture, "rim")[0]) - share) < 0.001
+
+
+def words_of(step):
+    return " ".join(node.text for node in named(step, "words"))
+
+
+def text_of(written_sum):
+    return " ".join("/".join(part.text for part in named(term, "term")) for term in written_sum)
+
+
+def sums_of(step):
+    return [text_of(written_sum) for written_sum in named(step, "sum")]
 
 
 def sides_of(written_sum):
@@ -32,12 +47,6 @@ def check_step(step):
         left, right = sides_of(written_sum)
         assert left is None or left == right, "a sum is wrong"
 
-    if tiles := shapes(step, "tile"):
-        sides = [sorted(math.dist(a, b) for a, b in edges(tile)) for tile in tiles]
-        assert all(len(each) == 3 and math.dist(each, sides[0]) < 2 * BLUR for each in sides)
-        assert covers_share(step, tiles, 1)
-        assert str(len(tiles)) in " ".join(node.text for node in named(step, "words")).split()
-
     rim = shapes(step, "rim")[0]
     wholes = {"base": math.dist(rim[0], rim[1]), "height": math.dist(rim[0], rim[len(rim) // 2 + 1])}
     for kind, whole in wholes.items():
@@ -49,6 +58,61 @@ def check_step(step):
         left, total = sides_of(sums[-1])
         kept = shapes(step, "shaded") + shapes(step, "held")
         assert left is None or covers_share(step, kept, total), "a picture doesn't match its sum"
+
+
+def is_beyond(shape, other):
+    """Whether a shape on the page is wholly outside one of the other's edges."""
+    inward = math.copysign(1, turn(*other[:3]))
+    return any(
+        all(inward * turn(a, b, point) < BLUR * math.dist(a, b) for point in shape)
+        for a, b in edges(other)
+    )
+
+
+def region_of(tile, regions):
+    [index] = [index for index, ring in enumerate(regions) if is_inside(middle(tile), ring)]
+    for a, b in edges(regions[index]):
+        assert all(turn(a, b, point) < 2 * BLUR * math.dist(a, b) for point in tile), "a tile is cut"
+    return index
+
+
+def read_tiles(picture, pie):
+    """Each of the identical triangles that fill the pie, with the region that it's in."""
+    tiles = shapes(picture.node, "tile")
+    sides = [sorted(math.dist(a, b) for a, b in edges(tile)) for tile in tiles]
+    assert all(len(each) == 3 and math.dist(each, sides[0]) < 2 * BLUR for each in sides)
+    assert covers_share(picture.node, tiles, 1)
+    for a, b in itertools.combinations(tiles, 2):
+        assert is_beyond(a, b) or is_beyond(b, a), "two tiles overlap"
+    regions = [[picture.spot(corner) for corner in ring] for ring in pie.regions]
+    return [(tile, region_of(tile, regions)) for tile in tiles]
+
+
+def check_counting(steps, pictures, pie, shaded):
+    dividing, counting = pictures
+    assert dividing.regions(pie, "held") == shaded == counting.regions(pie, "shaded")
+    divided, tiles = read_tiles(dividing, pie), read_tiles(counting, pie)
+    for (first, _), (second, _) in zip(divided, tiles, strict=True):
+        for a, b in zip(first, second):
+            assert math.dist(dividing.from_center(a), counting.from_center(b)) < BLUR
+
+    counted = [tile for tile, region in tiles if region in shaded]
+    numbers = named(counting.node, "count")
+    assert [node.text for node in numbers] == [str(n + 1) for n in range(len(counted))]
+    spots = [
+        (float(node.get("x")), float(node.get("y")) - float(node.get("font-size")) / 3)
+        for node in numbers
+    ]
+    for tile in counted:
+        assert sum(is_inside(spot, tile) for spot in spots) == 1, "a shaded tile isn't counted once"
+
+    part, whole = len(counted), len(tiles)
+    assert whole <= 54
+    assert [words_of(step) for step in steps] == [
+        f"Divide the {NAMES[pie.sides]} into {whole} identical triangles.",
+        f"Count them: {part} of the {whole} {'is' if part == 1 else 'are'} shaded.",
+    ]
+    assert [sums_of(step) for step in steps] == [[], [f"{part}/{whole} = {pie.share(shaded)}"]]
 
 
 def check_room(steps):
@@ -82,6 +146,8 @@ def check_card(front_path, max_steps):
     check_room(steps)
     for step in steps:
         check_step(step)
+    if named(back, "tile"):
+        check_counting(steps, pictures, pie, shaded)
     if sums := named(steps[-1], "sum"):
         assert sides_of(sums[-1])[1] == answer, "the explanation ends somewhere else"
     else:
