@@ -81,3 +81,17 @@ class Pie:
     def has_line(self, a, b):
         lines = self.lines + edges(self.outline)
         return any(turn(*line, a) == turn(*line, b) == 0 for line in lines)
+
+    def length_on_rim(self, a, b):
+        """The side that both points are on, and the fraction of it that's between them."""
+        [side] = [
+            side for side, line in enumerate(edges(self.outline))
+            if turn(*line, a) == turn(*line, b) == 0
+        ]
+        center = middle(self.outline)
+        return side, abs(turn(a, b, center) / turn(*edges(self.outline)[side], center))
+
+    def height(self, side, point):
+        """How far a point is from a side, as a fraction of the way across."""
+        line = edges(self.outline)[side]
+        return turn(*line, point) / max(turn(*line, corner) for corner in self.outline)

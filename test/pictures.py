@@ -6,6 +6,7 @@ from fractions import Fraction
 from exact import OUTLINES, Pie, area, edges, middle
 
 BLUR = 0.03  # Coordinates are written to two places.
+NAMES = {4: "square", 6: "hexagon"}
 
 
 def named(root, name):
@@ -17,6 +18,18 @@ def shapes(root, name):
         [tuple(map(float, pair.split(","))) for pair in node.get("points").split()]
         for node in named(root, name)
     ]
+
+
+def words_of(step):
+    return " ".join(node.text for node in named(step, "words"))
+
+
+def text_of(written_sum):
+    return " ".join("/".join(part.text for part in named(term, "term")) for term in written_sum)
+
+
+def sums_of(step):
+    return [text_of(written_sum) for written_sum in named(step, "sum")]
 
 
 def is_on(point, a, b):

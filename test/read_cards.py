@@ -3,32 +3,18 @@
 import itertools
 import math
 import os
-import re
 import subprocess
 import xml.etree.ElementTree as xml
 from fractions import Fraction
 from pathlib import Path
 
 from exact import Pie, area, edges, is_inside, middle, turn
-from pictures import BLUR, Picture, named, shapes
-
-NAMES = {4: "square", 6: "hexagon"}
+from pictures import BLUR, NAMES, Picture, named, shapes, sums_of, words_of
+from pieces import check_pieces
 
 
 def covers_share(picture, rings, share):
     return abs(sum(map(area, rings)) / area(shapes(picture, "rim")[0]) - share) < 0.001
-
-
-def words_of(step):
-    return " ".join(node.text for node in named(step, "words"))
-
-
-def text_of(written_sum):
-    return " ".join("/".join(part.text for part in named(term, "term")) for term in written_sum)
-
-
-def sums_of(step):
-    return [text_of(written_sum) for written_sum in named(step, "sum")]
 
 
 def sides_of(written_sum):
@@ -148,19 +134,40 @@ def check_card(front_path, max_steps):
         check_step(step)
     if named(back, "tile"):
         check_counting(steps, pictures, pie, shaded)
+    else:
+        check_pieces(back, steps, pictures, pie, shaded)
     if sums := named(steps[-1], "sum"):
         assert sides_of(sums[-1])[1] == answer, "the explanation ends somewhere else"
     else:
         assert answer == Fraction(1, 2) and named(steps[-1], "center")
-    return f"{top}/{bottom}"
+    return entry_for(answer, pie, steps)
 
 
+def entry_for(answer, pie, steps):
+    """What the answer key has to say of this card."""
+    entry = f"{answer} of the {NAMES[pie.sides]} is shaded.\n"
+    for number, step in enumerate(steps, 1):
+        assert [node.text for node in named(step, "badge-number")] == [str(number)]
+        entry += f"  {number}. {words_of(step)}\n"
+        entry += "".join(f"     {written}\n" for written in sums_of(step))
+    return entry
+
+
+keys = ""
 for max_steps in range(1, 7):
     folder = Path(f"steps-{max_steps}")
     options = ["-n", "60", "--seed", str(max_steps), "--steps", str(max_steps), "-o", folder]
-    key = subprocess.check_output([os.environ["PROGRAM"], *options], text=True)
-    answers = []
-    for path in sorted(folder.glob("*-front.svg")):
+    key = subprocess.check_output([os.environ["PROGRAM"], *options], encoding="utf-8")
+    entries = []
+    for number, path in enumerate(sorted(folder.glob("*-front.svg")), 1):
         print(path)
-        answers.append(check_card(path, max_steps))
-    assert len(answers) == 60 and answers == re.findall(r"^Card \d+: (\S+)", key, re.MULTILINE)
+        entries.append(f"Card {number}: {check_card(path, max_steps)}\n")
+    assert len(entries) == 60 and key == f"Seed {max_steps}\n\n" + "".join(entries)
+    keys += key
+
+# A check shows nothing unless some card needs it.
+for phrase in [
+    "Count them", "similar", "half of the pie", "a strip", "strips, each", "triangles, each",
+    "From the whole", "Start with", "Take away", "Add ", "  6. ",
+]:
+    assert phrase in keys, f"no card says {phrase!r}"
