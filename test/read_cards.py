@@ -11,6 +11,7 @@ from pathlib import Path
 from exact import Pie, area, edges, is_inside, middle, turn
 from pictures import BLUR, NAMES, Picture, named, shapes, sums_of, words_of
 from pieces import check_pieces
+from taste import check_figure, check_shading, views
 
 
 def covers_share(picture, rings, share):
@@ -110,7 +111,7 @@ def check_room(steps):
             assert top + float(node.get("font-size")) < float(node.get("y")) < bottom, "it overflows"
 
 
-def check_card(front_path, max_steps):
+def check_card(front_path, max_steps, seen):
     back = xml.parse(str(front_path).replace("front", "back")).getroot()
     top, bottom = (int(node.text) for node in named(named(back, "answer")[0], "term"))
     assert math.gcd(top, bottom) == 1 and 0 < top < bottom <= 12
@@ -120,6 +121,10 @@ def check_card(front_path, max_steps):
     pie = Pie(front.sides, front.cuts)
     shaded = front.regions(pie, "shaded")
     assert pie.share(shaded) == answer, "the answer isn't what's shaded"
+    check_figure(front, pie)
+    check_shading(pie, shaded)
+    assert (pie.sides, tuple(pie.cuts)) not in seen, "an earlier card has these cuts"
+    seen.update((pie.sides, view) for view in views(pie))
 
     heading, *pictures = map(Picture, named(back, "small"))
     for picture in [heading, *pictures]:
@@ -158,10 +163,10 @@ for max_steps in range(1, 7):
     folder = Path(f"steps-{max_steps}")
     options = ["-n", "60", "--seed", str(max_steps), "--steps", str(max_steps), "-o", folder]
     key = subprocess.check_output([os.environ["PROGRAM"], *options], encoding="utf-8")
-    entries = []
+    entries, seen = [], set()
     for number, path in enumerate(sorted(folder.glob("*-front.svg")), 1):
         print(path)
-        entries.append(f"Card {number}: {check_card(path, max_steps)}\n")
+        entries.append(f"Card {number}: {check_card(path, max_steps, seen)}\n")
     assert len(entries) == 60 and key == f"Seed {max_steps}\n\n" + "".join(entries)
     keys += key
 
