@@ -32,7 +32,14 @@ fn pie_for(shape: Shape, number: Int) -> Pie {
   }
 }
 
-fn run(options: Options) {
+fn run(options: Options) uses Random, Console, files {
+  // Chance only picks a seed that wasn't given, and nothing else from outside reaches the cards.
+  claim Random.below.calls.size <= if options.seed is none { 1 } else { 0 }
+  claim never uses Random except [Random.below]
+
+  // A run reads no old cards, and removes nothing.
+  claim never uses files except [io.make_folders, io.save]
+
   seed = options.seed else Random.below(1_000_000)
   var dealer = Dealer(seed, options.steps)
   folder: Path = options.out?.path() else "cards"

@@ -16,11 +16,32 @@ test "with no options, it makes six cards of both shapes" with scenarios {
   })
 }
 
-test "the seed that's printed makes the same cards again" with scenarios {
+// The front and then the back of each card.
+fn saved(folder: Str, count: Int) -> List<Text> {
+  List.filled_by(2 * count, index => {
+    side = if index % 2 == 0 { "front" } else { "back" }
+    read_file("{folder}/card-0{index / 2 + 1}-{side}.svg") else panic("not saved")
+  })
+}
+
+test "the seed that's printed makes the same cards again, even a year later" with scenarios {
   with_tool(() => {
     first = run_command("-n 2")
     seed = first.stdout.lines()[0].strip_prefix("Seed ") else panic("no seed")
-    expect run_command("-n 2 --seed {seed}") == first
+    scenarios.move_clock(365 * 24h)
+    expect run_command("-n 2 --seed {seed} -o again") == first
+    expect saved("again", 2) == saved("cards", 2)
+  })
+}
+
+test "a smaller run replaces the first cards, and leaves the rest" with scenarios {
+  with_tool(() => {
+    expect run_command("-n 2 --seed 4").exit_code == 0
+    before = saved("cards", 2)
+    expect run_command("-n 1 --seed 5").exit_code == 0
+    expect run_command("-n 1 --seed 5 -o fresh").exit_code == 0
+    expect saved("cards", 2) == saved("fresh", 1) + before[2..]
+    expect saved("fresh", 1).all(side => side.contains("Card 1 · seed 5"))
   })
 }
 

@@ -4,7 +4,37 @@ set -eu
 
 "$PROGRAM" --help | grep -q usage
 
-"$PROGRAM" -n 8 --seed 7 > first
-"$PROGRAM" -n 8 --seed 7 > second
-cmp first second
-test "$(grep -c '^Card ' first)" = 8
+# Makes a folder with the cards and their key.
+deal() {
+  folder=$1
+  shift
+  "$PROGRAM" -o "$folder" "$@" > key
+  mv key "$folder"
+}
+
+# A seed gives the same key and the same files again.
+for seed in 7 0 -7 9223372036854775807 -9223372036854775808; do
+  for steps in 1 3 6; do
+    deal first -n 8 --seed "$seed" --steps "$steps"
+    deal second -n 8 --seed "$seed" --steps "$steps"
+    diff -r first second
+    test "$(grep -c '^Card ' first/key)" = 8
+    test "$(ls first/*.svg | wc -l)" = 16
+    rm -r first second
+  done
+done
+
+# More than six steps act as six.
+deal six -n 20 --seed 7 --steps 6
+deal many -n 20 --seed 7 --steps 99
+diff -r six many
+
+# A larger count keeps the first cards, and from 100 on their names get another digit.
+deal few -n 8 --seed 7
+deal hundred -n 100 --seed 7
+for number in 1 2 3 4 5 6 7 8; do
+  cmp "few/card-0$number-front.svg" "hundred/card-00$number-front.svg"
+  cmp "few/card-0$number-back.svg" "hundred/card-00$number-back.svg"
+done
+head -n "$(wc -l < few/key)" hundred/key | cmp - few/key
+test "$(ls hundred/card-???-*.svg | wc -l)" = 200
