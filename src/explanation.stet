@@ -3,6 +3,7 @@ import ./fraction { Fraction }
 import ./geometry { Polygon }
 import ./plans { Move, Plan, Planner }
 import ./regions { RegionSet, SlicedPie }
+import ./ruler
 import ./tiling
 
 // The back of a card has room for this many pictures.
@@ -81,13 +82,14 @@ fn is_beyond(shape: Polygon, other: Polygon) -> Bool {
   other.edges().any(edge => shape.corners.all(point => edge.offset(point) <= 0))
 }
 
-// Whether the pieces have the size that's stated, and each is there to be removed or free to add.
+// Whether the pieces have the stated measures and size, and each is there to remove or free to add.
 fn is_fair(move: Move, held: RegionSet, sliced: SlicedPie) -> Bool {
   pie = sliced.figure.pie
   stated = move.group.measure.share(pie)
   available = if move.is_removal { held } else { ~held }
   var used: RegionSet = 0
   for piece in move.group.pieces {
+    if not ruler.confirms(sliced.figure, piece, move.group.measure) { return false }
     inside = sliced.regions_inside(piece.shape)
     if Fraction(piece.shape.area(), pie.area()) != stated or sliced.share(inside) != stated {
       return false

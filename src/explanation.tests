@@ -42,3 +42,15 @@ test "the check refuses a plan with a wrong measure, a wrong move or a wrong end
   thrice = Plan { moves: plan.moves + plan.moves + plan.moves }
   expect not Explanation.by_pieces(thrice).shows(pink, bottom, Fraction(1, 1))
 }
+
+test "the check refuses wrong measures that have the right product" {
+  sliced = samples.sliced(:square, [(0, 18)])
+  bottom = samples.bottom(sliced)
+  quarter = Fraction(1, 4)
+  var plan = Planner(sliced, 1).plan_for(bottom) else panic("no plan")
+  expect Explanation.by_pieces(plan).shows(sliced, bottom, quarter)
+
+  plan.moves[0].group.measure = :triangle(Fraction(1, 2), Fraction(1, 1))
+  expect plan.moves[0].group.share(:square) == quarter
+  expect not Explanation.by_pieces(plan).shows(sliced, bottom, quarter)
+}

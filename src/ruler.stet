@@ -1,0 +1,95 @@
+// Measures an easy piece from its corners, to check what a card says of it. The right area isn't
+// enough, since a base and a height can both be wrong and still have the right product.
+import ./figure { Figure }
+import ./fraction { Fraction }
+import ./geometry { Line, Point, Polygon, center }
+import ./pie { Pie }
+import ./pieces { Measure, Piece }
+
+// Whether each measure is true of the piece, and can be read off the figure's marks.
+pub fn confirms(figure: Figure, piece: Piece, measure: Measure) -> Bool {
+  shape = piece.shape
+  match measure {
+    :half => cut_lines(figure).any(line => is_half(shape, line))
+    :triangle(base, height) => {
+      side = triangle_side(figure, shape, base, height) else return false
+      is_height_marked(figure, side, shape.corner(2))
+    }
+    :bow_tie(base, twin_base) => {
+      piece.twin is some(twin) and is_bow_tie(figure, shape, base, twin, twin_base)
+    }
+    :strip(base, top) => {
+      side = side_under(figure, shape.edge(0), base) else return false
+      shape.corners.size == 4
+        and side_under(figure, shape.edge(2), top) == opposite(figure.pie, side)
+    }
+  }
+}
+
+fn cut_lines(figure: Figure) -> List<Line> { figure.cuts.map(cut => cut.line(figure.pie)) }
+
+fn is_mark(figure: Figure, point: Point) -> Bool {
+  figure.marks().any(mark => figure.pie.point_at(mark) == point)
+}
+
+fn passes_through(line: Line, a: Point, b: Point) -> Bool {
+  line.offset(a) == 0 and line.offset(b) == 0
+}
+
+fn opposite(pie: Pie, side: Line) -> Line {
+  sides = pie.outline().edges()
+  index = sides.find(side) else panic("it's one of the pie's sides")
+  pie.outline().edge(index + pie.sides / 2)
+}
+
+// The shape is on one side of a line through the center. Its area shows that it fills that side.
+fn is_half(shape: Polygon, line: Line) -> Bool {
+  line.offset(center) == 0
+    and shape.corners.all(a => shape.corners.all(b => not line.separates(a, b)))
+}
+
+// The side of the pie that an edge lies on, if it runs between two marks and has this length.
+fn side_under(figure: Figure, edge: Line, length: Fraction) -> Line? {
+  pie = figure.pie
+  if not (is_mark(figure, edge.from) and is_mark(figure, edge.to)) { return none }
+  side = try pie.outline().edges().first_where(line => passes_through(line, edge.from, edge.to))
+  squared = Fraction(pie.squared_length(edge), pie.squared_length(side))
+  if squared == length.times(length) { side } else { none }
+}
+
+// The side of the pie that a shape stands on, if it's a triangle with this base and height.
+fn triangle_side(figure: Figure, shape: Polygon, base: Fraction, height: Fraction) -> Line? {
+  if shape.corners.size != 3 { return none }
+  side = try side_under(figure, shape.edge(0), base)
+  rise = side.offset(shape.corner(2))
+  across = side.offset(opposite(figure.pie, side).from)
+  if rise * height.denominator == across * height.numerator { side } else { none }
+}
+
+fn is_height_marked(figure: Figure, side: Line, tip: Point) -> Bool {
+  rise = side.offset(tip)
+  tip == center
+    or is_mark(figure, tip)
+    or cut_lines(figure)
+      .any(line => side.offset(line.from) == rise and side.offset(line.to) == rise)
+}
+
+// Two triangles are similar if their bases are parallel, and two straight lines through their
+// common tip make their other sides.
+fn is_bow_tie(
+  figure: Figure,
+  shape: Polygon,
+  base: Fraction,
+  twin: Polygon,
+  twin_base: Fraction,
+) -> Bool {
+  side =
+    triangle_side(figure, shape, base, pieces.bow_tie_height(base, twin_base)) else return false
+  twin_side = triangle_side(figure, twin, twin_base, pieces.bow_tie_height(twin_base, base))
+  tip = shape.corner(2)
+  twin_side == opposite(figure.pie, side) and twin.corner(2) == tip and every end in 0..2 {
+    cut_lines(figure).any(line => {
+      line.offset(tip) == 0 and passes_through(line, shape.corner(end), twin.corner(end))
+    })
+  }
+}
