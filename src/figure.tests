@@ -6,6 +6,7 @@ test "a side has no more marks than its cuts need" {
   figure = square_with([(0, 18), (4, 33)])
   expect figure.marks() == [0, 4, 8, 12, 18, 24, 27, 30, 33, 36]
   expect List.filled_by(4, side => figure.ticks(side)) == [3, 2, 4, 1]
+  expect figure.spans().map(span => span.ticks) == [3, 3, 3, 2, 2, 4, 4, 4, 4, 1]
 }
 
 test "a cut can't run along a side" {

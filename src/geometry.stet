@@ -37,6 +37,10 @@ pub fn Line.separates(self, a: Point, b: Point) -> Bool {
 // Returns the point that's `part / whole` of the way from a to b, if that's on the lattice.
 pub fn between(a: Point, b: Point, part: Int, whole: Int) -> Point? {
   require 0 <= part <= whole, whole > 0
+  claim if result is some(point) {
+    whole * (point.x - a.x) == part * (b.x - a.x) and whole * (point.y - a.y) == part * (b.y - a.y)
+  }
+
   claim if result is some(point) { wedge(a, point) + wedge(point, b) == wedge(a, b) }
 
   across = i128(b.x - a.x) * part

@@ -43,6 +43,42 @@ pub fn Pie.point_at(self, place: Int) -> Point {
     else panic("a twelfth of a side is on the lattice")
 }
 
+// The stretch of one side that starts at a place, and is some number of places long.
+pub fn Pie.stretch(self, place: Int, length: Int) -> Line {
+  require 0 <= place < @places(), 0 < length <= places_per_side - place % places_per_side
+  claim result.from == @point_at(place) and result.to == @point_at(place + length)
+  claim @squared_length(result) * places_per_side * places_per_side
+    == length * length * @squared_length(@outline().edge(0))
+
+  line = Line { from: @point_at(place), to: @point_at(place + length) }
+  spec side = @outline().edge(place / places_per_side)
+  prove is_part_of(line, side, length) by {
+    cases self
+    cases place / places_per_side
+  }
+
+  prove @squared_length(side) == @squared_length(@outline().edge(0)) by {
+    cases self
+    cases place / places_per_side
+  }
+
+  proof length_scales(self, line, side, length)
+  line
+}
+
+// Whether a line runs the same way as a side, for this many twelfths of its length.
+spec fn is_part_of(line: Line, side: Line, twelfths: Int) -> Bool {
+  12 * (line.to.x - line.from.x) == twelfths * (side.to.x - side.from.x)
+    and 12 * (line.to.y - line.from.y) == twelfths * (side.to.y - side.from.y)
+}
+
+proof fn length_scales(pie: Pie, line: Line, side: Line, twelfths: Int) {
+  require is_part_of(line, side, twelfths)
+  claim 144 * pie.squared_length(line) == twelfths * twelfths * pie.squared_length(side) by {
+    cases pie
+  }
+}
+
 // How many places along the side a place is, or none if it's not on that side. A corner is on two.
 pub fn Pie.along(self, side: Int, place: Int) -> Int? {
   distance = @wrap(place - side * places_per_side)

@@ -2,7 +2,7 @@
 import markup
 import ./figure { Figure }
 import ./geometry { Line, Point, Polygon, reach }
-import ./pie { Pie, places_per_side }
+import ./pie { Pie }
 import ./svg { Spot }
 
 // The pie is centered in a box that's `height` tall. A hexagon is a little wider than that.
@@ -31,12 +31,10 @@ pub fn View.polygons(self, class: Str, shapes: [Polygon]) -> Html {
 pub fn View.figure(self, figure: Figure) -> Html {
   var parts: List<Html> = [@polygon("rim", @pie.outline())]
   for cut in figure.cuts { parts.push(@line("cut", cut.line(@pie))) }
-  for mark in figure.marks() {
-    side = mark / places_per_side
-    from = @spot(@pie.point_at(mark))
-    to = @spot(@pie.point_at(mark + figure.spacing(side)))
+  for span in figure.spans() {
+    from = @spot(span.line.from)
     parts.push(svg.circle("mark", from, 1.2 + @height / 90.0))
-    parts.push(@ticks(from, to, figure.ticks(side)))
+    parts.push(@ticks(from, @spot(span.line.to), span.ticks))
   }
 
   Html.join(parts)
