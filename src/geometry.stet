@@ -3,6 +3,7 @@
 //
 // The lattice's axes needn't be at right angles, since slanting a picture changes no share of its
 // area. Only lengths depend on the slant, so those are measured by the pie.
+part proofs/geometry
 
 // This is 16 × 27 × 25 × 7 × 11 × 13, so that most crossings of cuts land on the lattice.
 pub const reach = 10_810_800
@@ -26,11 +27,15 @@ pub const center = Point { x: 0, y: 0 }
 // Positive if the point is left of the line, and zero if it's on it. It's in proportion to the
 // distance, being twice the area of the triangle that the three points make.
 pub fn Line.offset(self, point: Point) -> Int {
+  claim result == turn(@from, @to, point)
+
   (@to.x - @from.x) * (point.y - @from.y) - (@to.y - @from.y) * (point.x - @from.x)
 }
 
 // Whether the two points are on opposite sides, with neither on the line.
 pub fn Line.separates(self, a: Point, b: Point) -> Bool {
+  claim result == are_across(self, a, b)
+
   @offset(a).sign() * @offset(b).sign() < 0
 }
 
@@ -53,9 +58,14 @@ pub fn between(a: Point, b: Point, part: Int, whole: Int) -> Point? {
 pub fn Line.crossing(self, a: Point, b: Point) -> Point? {
   require @separates(a, b)
   claim if result is some(point) { wedge(a, point) + wedge(point, b) == wedge(a, b) }
+  claim if result is some(point) { turn(@from, @to, point) == 0 and is_between(point, a, b) }
 
   before = @offset(a).abs()
-  between(a, b, before, before + @offset(b).abs())
+  whole = before + @offset(b).abs()
+  point = try between(a, b, before, whole)
+  proof turn_is_linear(@from, @to, point, a, b, before, whole)
+  proof mix_is_between(point, a, b, before, whole)
+  point
 }
 
 // Counts round the polygon, so any index will do.
@@ -82,6 +92,36 @@ pub spec fn enclosed(ring: [Point]) -> Int {
   if ring.size == 0 { 0 } else { swept(ring) + wedge(ring[ring.size - 1], ring[0]) }
 }
 
+// Positive if going from a to b and on to c turns left, and zero if the three are in line.
+pub spec fn turn(a: Point, b: Point, c: Point) -> Int {
+  opaque
+  wedge(a, b) + wedge(b, c) + wedge(c, a)
+}
+
+// Any three corners, taken in order, turn left. So the ring goes round just once, counterclockwise,
+// and has no dent, no crossed edges and no corner to spare.
+pub spec fn is_convex(ring: [Point]) -> Bool {
+  every i in 0..ring.size {
+    every j in i + 1..ring.size {
+      every k in j + 1..ring.size { turn(ring[i], ring[j], ring[k]) > 0 }
+    }
+  }
+}
+
+// No corner is to the right of the line that runs from a to b.
+pub spec fn is_left_of(ring: [Point], a: Point, b: Point) -> Bool {
+  every corner in ring { turn(a, b, corner) >= 0 }
+}
+
+// One ring is inside another if it's on the same side of every line that the other is beside.
+pub spec fn is_within(inner: [Point], outer: [Point]) -> Bool {
+  every a: Point {
+    every b: Point {
+      if is_left_of(outer, a, b) { is_left_of(inner, a, b) }
+    }
+  }
+}
+
 // The area by the shoelace formula. Its unit is half a lattice cell, which keeps it whole.
 pub fn Polygon.area(self) -> Int {
   claim result == enclosed(@corners)
@@ -100,8 +140,11 @@ pub fn Polygon.covers(self, inner: Polygon) -> Bool {
 // Returns the corners with the line's crossings put in between, or none if one is off the lattice.
 fn Polygon.with_crossings(self, line: Line) -> List<Point>? {
   claim if result is some(ring) { enclosed(ring) == enclosed(@corners) }
+  claim if result is some(ring) { is_within(ring, @corners) }
+  claim if result is some(ring) and is_convex(@corners) { is_convex_but_for(line, ring) }
 
   var ring = List<Point>()
+  spec var stops: [Int] = []
   for index, corner in @corners {
     invariant if index == 0 {
       ring.size == 0
@@ -112,11 +155,18 @@ fn Polygon.with_crossings(self, line: Line) -> List<Point>? {
           == swept(@corners[..index]) + wedge(@corners[index - 1], @corners[index % @corners.size])
     }
 
+    invariant follows(@corners, line, ring, stops, 2 * index)
+
     ring.push(corner)
+    spec stops = stops + [2 * index]
     next = @corner(index + 1)
-    if line.separates(corner, next) { ring.push(try line.crossing(corner, next)) }
+    if line.separates(corner, next) {
+      ring.push(try line.crossing(corner, next))
+      spec stops = stops + [2 * index + 1]
+    }
   }
 
+  proof crossings_keep_shape(@corners, line, ring, stops)
   ring
 }
 
@@ -126,6 +176,20 @@ pub fn Polygon.split(self, line: Line) -> Split {
     enclosed(left.corners) + enclosed(right.corners) == enclosed(@corners)
   }
 
+  claim if result is :parts(left, right) and is_convex(@corners) {
+    line.from != line.to
+      and is_convex(left.corners)
+      and is_within(left.corners, @corners)
+      and is_convex(right.corners)
+      and is_within(right.corners, @corners)
+      and is_left_of(left.corners, line.from, line.to)
+      and is_left_of(right.corners, line.to, line.from)
+  }
+
+  claim (result is :missed)
+    == (is_left_of(@corners, line.from, line.to) or is_left_of(@corners, line.to, line.from))
+
+  proof reversing_swaps_sides(line.from, line.to)
   has_left = @corners.any(point => line.offset(point) > 0)
   has_right = @corners.any(point => line.offset(point) < 0)
   if not (has_left and has_right) { return :missed }
@@ -136,19 +200,6 @@ pub fn Polygon.split(self, line: Line) -> Split {
   inner = Polygon { corners: ring[first..last + 1] }
   outer = Polygon { corners: ring[last..] + ring[..first + 1] }
   proof chord_keeps_area(ring, first, last)
+  proof if is_convex(@corners) { chord_keeps_shape(ring, line, first, last) }
   if line.offset(ring[first + 1]) > 0 { :parts(inner, outer) } else { :parts(outer, inner) }
-}
-
-// The two parts run along the chord in opposite directions, so it cancels out.
-proof fn chord_keeps_area(ring: [Point], first: Int, last: Int) {
-  require 0 <= first <= last < ring.size
-  claim enclosed(ring[first..last + 1]) + enclosed(ring[last..] + ring[..first + 1])
-    == enclosed(ring)
-
-  swept_joined(ring[last..], ring[..first + 1])
-}
-
-proof fn swept_joined(a: [Point], b: [Point]) {
-  require a.size > 0, b.size > 0
-  claim swept(a + b) == swept(a) + wedge(a[a.size - 1], b[0]) + swept(b)
 }
