@@ -32,6 +32,15 @@ pub fn Cut.moved(self, pie: Pie, motion: Motion) -> Cut {
   Cut { from: min(a, b), to: max(a, b) }
 }
 
+pub fn Figure.lines(self) -> List<Line> {
+  claim result.size == @cuts.size
+  claim every index, cut in @cuts {
+    result[index].from == @pie.point_at(cut.from) and result[index].to == @pie.point_at(cut.to)
+  }
+
+  @cuts.map(cut => cut.line(@pie))
+}
+
 // The number of places from one mark to the next on a side. The marks are evenly spaced, and as few
 // as the cuts allow.
 pub fn Figure.spacing(self, side: Int) -> Int {

@@ -122,6 +122,16 @@ pub spec fn is_within(inner: [Point], outer: [Point]) -> Bool {
   }
 }
 
+// The shoelace formula can give a negative area, but never for a convex ring.
+pub proof fn convex_area_is_positive(ring: [Point]) {
+  require ring.size >= 3, is_convex(ring)
+  claim enclosed(ring) > 0
+
+  spec last = ring.size - 1
+  if last > 2 { convex_area_is_positive(ring[..last]) }
+  prove enclosed(ring) == enclosed(ring[..last]) + turn(ring[0], ring[last - 1], ring[last])
+}
+
 // The area by the shoelace formula. Its unit is half a lattice cell, which keeps it whole.
 pub fn Polygon.area(self) -> Int {
   claim result == enclosed(@corners)

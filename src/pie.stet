@@ -24,6 +24,8 @@ const square_outline = lattice_polygon([(-1, -1), (1, -1), (1, 1), (-1, 1)])
 const hexagon_outline = lattice_polygon([(0, -1), (1, -1), (1, 0), (0, 1), (-1, 1), (-1, 0)])
 
 pub fn Pie.outline(self) -> read Polygon {
+  claim geometry.is_convex(result.corners) by { cases self }
+
   match self {
     :square => square_outline
     :hexagon => hexagon_outline

@@ -1,7 +1,9 @@
 // Finds the regions that a figure's cuts leave.
+part proofs/regions
+
 import ./figure { Figure }
 import ./fraction { Fraction }
-import ./geometry { Line, Polygon, enclosed }
+import ./geometry { Line, Polygon, enclosed, is_convex, is_left_of, is_within }
 
 // A set of a pie's regions, with a bit for each. Ten cuts leave at most 56.
 pub type RegionSet = u64
@@ -14,6 +16,38 @@ pub fn includes(set: RegionSet, region: Int) -> Bool { (set & only(region)) != 0
 pub type SlicedPie { pub readonly figure: Figure, pub readonly regions: List<Polygon> }
   // The regions add up to one whole.
   claim total_area(@regions) == enclosed(@figure.pie.outline().corners)
+  // They're the ones that the cuts make. Each lies in one of those, no two lie in the same one, and
+  // the sum above leaves no room for a gap.
+  claim are_made_by(@figure.lines(), @figure.pie.outline(), @regions)
+
+spec fn are_made_by(cuts: [Line], pie: Polygon, regions: [Polygon]) -> Bool {
+  every region in regions { is_uncut_part(cuts, pie, region) } and every i in 0..regions.size {
+    every j in i + 1..regions.size { are_parted(cuts, regions[i], regions[j]) }
+  }
+}
+
+// The region is convex, has some area, is inside the pie, and has no cut through it.
+spec fn is_uncut_part(cuts: [Line], pie: Polygon, region: Polygon) -> Bool {
+  opaque
+  is_convex(region.corners)
+    and enclosed(region.corners) > 0
+    and is_within(region.corners, pie.corners)
+    and every cut in cuts {
+      is_left_of(region.corners, cut.from, cut.to) or is_left_of(region.corners, cut.to, cut.from)
+    }
+}
+
+// Some cut has one region on each side, so the two can't overlap.
+spec fn are_parted(cuts: [Line], a: Polygon, b: Polygon) -> Bool {
+  opaque
+  any cut in cuts { divides(cut, a, b) or divides(cut, b, a) }
+}
+
+spec fn divides(cut: Line, left: Polygon, right: Polygon) -> Bool {
+  cut.from != cut.to
+    and is_left_of(left.corners, cut.from, cut.to)
+    and is_left_of(right.corners, cut.to, cut.from)
+}
 
 spec fn total_area(shapes: [Polygon]) -> Int { shapes.sum(shape => enclosed(shape.corners)) }
 
@@ -27,28 +61,56 @@ pub spec fn area_of(shapes: [Polygon], set: RegionSet) -> Int {
 // Returns none if two cuts cross off the lattice, since those regions couldn't be given exactly.
 pub fn slice(figure: Figure) -> SlicedPie? {
   require figure.cuts.size <= max_cuts
+  claim if result is some(sliced) { sliced.figure == figure }
 
   var regions: List<Polygon> = [figure.pie.outline()]
-  for cut in figure.cuts { regions = try split_all(regions, cut.line(figure.pie)) }
+  lines = figure.lines()
+  proof geometry.convex_area_is_positive(figure.pie.outline().corners)
+  for index, line in lines {
+    invariant total_area(regions) == enclosed(figure.pie.outline().corners)
+    invariant are_made_by(lines[..index], figure.pie.outline(), regions)
+
+    spec before = regions
+    regions = try split_all(regions, line)
+    proof one_more_cut(lines[..index], line, figure.pie.outline(), before, regions)
+    prove lines[..index + 1] == lines[..index] + [line]
+  }
 
   SlicedPie { figure, regions }
 }
 
 fn split_all(regions: [Polygon], line: Line) -> List<Polygon>? {
   claim if result is some(parts) { total_area(parts) == total_area(regions) }
+  claim if result is some(parts) and every region in regions { is_convex(region.corners) } {
+    any origins: Origins { are_split_from(regions, line, parts, origins.indexes) }
+  }
 
   var parts = List<Polygon>()
+  spec var origins: [Int] = []
   for index, region in regions {
     invariant total_area(parts) == total_area(regions[..index])
+    invariant every origin in origins { origin < index }
+    invariant if every each_region in regions { is_convex(each_region.corners) } {
+      are_split_from(regions, line, parts, origins)
+    }
 
     match region.split(line) {
-      :missed => parts.push(region)
+      :missed => {
+        parts.push(region)
+        spec origins = origins + [index]
+      }
       :off_lattice => return none
       :parts(left, right) => {
         parts.push(left)
         parts.push(right)
+        spec origins = origins + [index, index]
       }
     }
+  }
+
+  spec found = Origins { indexes: origins }
+  prove if every region in regions { is_convex(region.corners) } {
+    are_split_from(regions, line, parts, found.indexes)
   }
 
   parts

@@ -10,7 +10,7 @@ import ./pieces { Measure, Piece }
 pub fn confirms(figure: Figure, piece: Piece, measure: Measure) -> Bool {
   shape = piece.shape
   match measure {
-    :half => cut_lines(figure).any(line => is_half(shape, line))
+    :half => figure.lines().any(line => is_half(shape, line))
     :triangle(base, height) => {
       side = triangle_side(figure, shape, base, height) else return false
       is_height_marked(figure, side, shape.corner(2))
@@ -25,8 +25,6 @@ pub fn confirms(figure: Figure, piece: Piece, measure: Measure) -> Bool {
     }
   }
 }
-
-fn cut_lines(figure: Figure) -> List<Line> { figure.cuts.map(cut => cut.line(figure.pie)) }
 
 fn is_mark(figure: Figure, point: Point) -> Bool {
   figure.marks().any(mark => figure.pie.point_at(mark) == point)
@@ -70,8 +68,7 @@ fn is_height_marked(figure: Figure, side: Line, tip: Point) -> Bool {
   rise = side.offset(tip)
   tip == center
     or is_mark(figure, tip)
-    or cut_lines(figure)
-      .any(line => side.offset(line.from) == rise and side.offset(line.to) == rise)
+    or figure.lines().any(line => side.offset(line.from) == rise and side.offset(line.to) == rise)
 }
 
 // Two triangles are similar if their bases are parallel, and two straight lines through their
@@ -88,7 +85,7 @@ fn is_bow_tie(
   twin_side = triangle_side(figure, twin, twin_base, pieces.bow_tie_height(twin_base, base))
   tip = shape.corner(2)
   twin_side == opposite(figure.pie, side) and twin.corner(2) == tip and every end in 0..2 {
-    cut_lines(figure).any(line => {
+    figure.lines().any(line => {
       line.offset(tip) == 0 and passes_through(line, shape.corner(end), twin.corner(end))
     })
   }
