@@ -23,7 +23,9 @@ pub fn Puzzle.within(
   explanation: Explanation,
 ) -> Puzzle? {
   claim (result is not none) == (explanation.step_count() <= max_steps)
-  claim if result is some(puzzle) { puzzle.explanation == explanation }
+  claim if result is some(puzzle) {
+    puzzle.sliced == sliced and puzzle.shaded == shaded and puzzle.explanation == explanation
+  }
 
   if explanation.step_count() > max_steps { return none }
   answer = sliced.share(shaded)

@@ -54,9 +54,10 @@ spec fn total_area(shapes: [Polygon]) -> Int { shapes.sum(shape => enclosed(shap
 pub spec fn area_of(shapes: [Polygon], set: RegionSet) -> Int {
   if shapes.size == 0 { return 0 }
   last = shapes.size - 1
-  is_in = last < 64 and ((set >> last) & 1) == 1
-  area_of(shapes[..last], set) + if is_in { enclosed(shapes[last].corners) } else { 0 }
+  area_of(shapes[..last], set) + if is_in(set, last) { enclosed(shapes[last].corners) } else { 0 }
 }
+
+spec fn is_in(set: RegionSet, index: Int) -> Bool { 0 <= index < 64 and ((set >> index) & 1) == 1 }
 
 // Returns none if two cuts cross off the lattice, since those regions couldn't be given exactly.
 pub fn slice(figure: Figure) -> SlicedPie? {
@@ -119,8 +120,15 @@ fn split_all(regions: [Polygon], line: Line) -> List<Polygon>? {
 pub fn SlicedPie.everything(self) -> RegionSet { only(@regions.size) - 1 }
 
 pub fn SlicedPie.shapes(self, set: RegionSet) -> List<Polygon> {
+  // What's drawn is what `share` adds up.
+  claim total_area(result) == area_of(@regions, set)
+  claim every shape in result { @regions.has(shape) }
+
   var shapes = List<Polygon>()
   for index, region in @regions {
+    invariant total_area(shapes) == area_of(@regions[..index], set)
+    invariant every shape in shapes { @regions.has(shape) }
+
     if includes(set, index) { shapes.push(region) }
   }
 
@@ -132,6 +140,15 @@ pub fn SlicedPie.share(self, set: RegionSet) -> Fraction {
   claim result.numerator * enclosed(@figure.pie.outline().corners)
     == area_of(@regions, set) * result.denominator
 
+  // No share is more than the pie, and no region counts for nothing.
+  claim result.numerator <= result.denominator
+  claim if any index in 0..@regions.size { is_in(set, index) } { result.numerator > 0 }
+  claim if any index in 0..@regions.size { not is_in(set, index) } {
+    result.numerator < result.denominator
+  }
+
+  prove every region in @regions { enclosed(region.corners) > 0 }
+  proof area_is_bounded(@regions, set)
   var area = 0
   for index, region in @regions {
     invariant area == area_of(@regions[..index], set)

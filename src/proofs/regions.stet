@@ -101,3 +101,14 @@ proof fn follow_origins(
     }
   }
 }
+
+proof fn area_is_bounded(shapes: [Polygon], set: RegionSet) {
+  require every shape in shapes { enclosed(shape.corners) > 0 }
+  claim 0 <= area_of(shapes, set) <= total_area(shapes)
+  claim if any index in 0..shapes.size { is_in(set, index) } { area_of(shapes, set) > 0 }
+  claim if any index in 0..shapes.size { not is_in(set, index) } {
+    area_of(shapes, set) < total_area(shapes)
+  }
+
+  if shapes.size > 0 { area_is_bounded(shapes[..shapes.size - 1], set) }
+}
