@@ -49,6 +49,9 @@ proof fn no_factor_is_left(part: Int, whole: Int, common: Int, factor: Int) {
 }
 
 pub fn Fraction.plus(self, other: Fraction) -> Fraction {
+  claim result.numerator * (@denominator * other.denominator)
+    == (@numerator * other.denominator + other.numerator * @denominator) * result.denominator
+
   Fraction(
     @numerator * other.denominator + other.numerator * @denominator,
     @denominator * other.denominator,
@@ -57,6 +60,9 @@ pub fn Fraction.plus(self, other: Fraction) -> Fraction {
 
 // A share is never negative, so `other` can't be the larger one.
 pub fn Fraction.minus(self, other: Fraction) -> Fraction {
+  claim result.numerator * (@denominator * other.denominator)
+    == (@numerator * other.denominator - other.numerator * @denominator) * result.denominator
+
   Fraction(
     @numerator * other.denominator - other.numerator * @denominator,
     @denominator * other.denominator,
@@ -64,6 +70,9 @@ pub fn Fraction.minus(self, other: Fraction) -> Fraction {
 }
 
 pub fn Fraction.times(self, other: Fraction) -> Fraction {
+  claim result.numerator * (@denominator * other.denominator)
+    == @numerator * other.numerator * result.denominator
+
   Fraction(@numerator * other.numerator, @denominator * other.denominator)
 }
 
