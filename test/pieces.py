@@ -96,7 +96,8 @@ def check_pieces(back, steps, pictures, pie, shaded):
         if is_first:
             held = set(range(len(pie.regions))) if is_removal else set()
         pieces = picture.rings(pie, "removed" if is_removal else "shaded")
-        assert pieces == picture.rings(pie, "removed-edge" if is_removal else "added-edge")
+        outlined = picture.rings(pie, "removed-edge" if is_removal else "added-edge")
+        assert pieces == outlined, "the pieces that are filled in aren't those that are outlined"
         moved = pie.regions_in(pieces)
         assert moved <= held if is_removal else not moved & held
         assert picture.regions(pie, "held") == held - moved, "it doesn't follow the last picture"

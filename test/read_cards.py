@@ -9,6 +9,7 @@ from fractions import Fraction
 from pathlib import Path
 
 from exact import Pie, area, edges, is_inside, middle, turn
+from ink import check_ink
 from pictures import BLUR, NAMES, Picture, named, shapes, sums_of, words_of
 from pieces import check_pieces
 from taste import check_figure, check_shading, views
@@ -111,13 +112,32 @@ def check_room(steps):
             assert top + float(node.get("font-size")) < float(node.get("y")) < bottom, "it overflows"
 
 
-def check_card(front_path, max_steps, seen):
+def texts(card):
+    return [node.text for node in card.findall(".//{*}text")]
+
+
+def check_writing(front, back, footer):
+    """The front names the pie and gives nothing away, and the foot of each side pairs the two."""
+    assert texts(front.node) == [
+        "What fraction is shaded?",
+        f"The pie is a {'square' if front.sides == 4 else 'regular hexagon'}.",
+        "Every cut runs straight from one dot to another.",
+        "Lengths with the same number of ticks are equal.",
+        footer,
+    ]
+    assert texts(back)[-1] == footer
+
+
+def check_card(front_path, footer, max_steps, seen):
     back = xml.parse(str(front_path).replace("front", "back")).getroot()
     top, bottom = (int(node.text) for node in named(named(back, "answer")[0], "term"))
     assert math.gcd(top, bottom) == 1 and 0 < top < bottom <= 12
     answer = Fraction(top, bottom)
 
     front = Picture(xml.parse(front_path).getroot())
+    check_writing(front, back, footer)
+    check_ink(front.node)
+    check_ink(back)
     pie = Pie(front.sides, front.cuts)
     shaded = front.regions(pie, "shaded")
     assert pie.share(shaded) == answer, "the answer isn't what's shaded"
@@ -166,7 +186,8 @@ for max_steps in range(1, 7):
     entries, seen = [], set()
     for number, path in enumerate(sorted(folder.glob("*-front.svg")), 1):
         print(path)
-        entries.append(f"Card {number}: {check_card(path, max_steps, seen)}\n")
+        entry = check_card(path, f"Card {number} · seed {max_steps}", max_steps, seen)
+        entries.append(f"Card {number}: {entry}\n")
     assert len(entries) == 60 and key == f"Seed {max_steps}\n\n" + "".join(entries)
     keys += key
 
