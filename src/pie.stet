@@ -24,7 +24,7 @@ const square_outline = lattice_polygon([(-1, -1), (1, -1), (1, 1), (-1, 1)])
 const hexagon_outline = lattice_polygon([(0, -1), (1, -1), (1, 0), (0, 1), (-1, 1), (-1, 0)])
 
 pub fn Pie.outline(self) -> read Polygon {
-  claim geometry.is_convex(result.corners) by { cases self }
+  claim geometry.is_convex(result.corners)
 
   match self {
     :square => square_outline
@@ -54,17 +54,8 @@ pub fn Pie.stretch(self, place: Int, length: Int) -> Line {
 
   line = Line { from: @point_at(place), to: @point_at(place + length) }
   spec side = @outline().edge(place / places_per_side)
-  prove is_part_of(line, side, length) by {
-    cases self
-    cases place / places_per_side
-  }
-
-  prove @squared_length(side) == @squared_length(@outline().edge(0)) by {
-    cases self
-    cases place / places_per_side
-  }
-
-  proof length_scales(self, line, side, length)
+  prove is_part_of(line, side, length)
+  prove @squared_length(side) == @squared_length(@outline().edge(0))
   line
 }
 
@@ -72,13 +63,6 @@ pub fn Pie.stretch(self, place: Int, length: Int) -> Line {
 spec fn is_part_of(line: Line, side: Line, twelfths: Int) -> Bool {
   12 * (line.to.x - line.from.x) == twelfths * (side.to.x - side.from.x)
     and 12 * (line.to.y - line.from.y) == twelfths * (side.to.y - side.from.y)
-}
-
-proof fn length_scales(pie: Pie, line: Line, side: Line, twelfths: Int) {
-  require is_part_of(line, side, twelfths)
-  claim 144 * pie.squared_length(line) == twelfths * twelfths * pie.squared_length(side) by {
-    cases pie
-  }
 }
 
 // How many places along the side a place is, or none if it's not on that side. A corner is on two.

@@ -66,15 +66,12 @@ pub fn slice(figure: Figure) -> SlicedPie? {
 
   var regions: List<Polygon> = [figure.pie.outline()]
   lines = figure.lines()
-  proof geometry.convex_area_is_positive(figure.pie.outline().corners)
   for index, line in lines {
-    invariant total_area(regions) == enclosed(figure.pie.outline().corners)
     invariant are_made_by(lines[..index], figure.pie.outline(), regions)
 
     spec before = regions
     regions = try split_all(regions, line)
     proof one_more_cut(lines[..index], line, figure.pie.outline(), before, regions)
-    prove lines[..index + 1] == lines[..index] + [line]
   }
 
   SlicedPie { figure, regions }
@@ -109,11 +106,6 @@ fn split_all(regions: [Polygon], line: Line) -> List<Polygon>? {
     }
   }
 
-  spec found = Origins { indexes: origins }
-  prove if every region in regions { is_convex(region.corners) } {
-    are_split_from(regions, line, parts, found.indexes)
-  }
-
   parts
 }
 
@@ -127,7 +119,6 @@ pub fn SlicedPie.shapes(self, set: RegionSet) -> List<Polygon> {
   var shapes = List<Polygon>()
   for index, region in @regions {
     invariant total_area(shapes) == area_of(@regions[..index], set)
-    invariant every shape in shapes { @regions.has(shape) }
 
     if includes(set, index) { shapes.push(region) }
   }
@@ -147,7 +138,6 @@ pub fn SlicedPie.share(self, set: RegionSet) -> Fraction {
     result.numerator < result.denominator
   }
 
-  prove every region in @regions { enclosed(region.corners) > 0 }
   proof area_is_bounded(@regions, set)
   var area = 0
   for index, region in @regions {

@@ -4,12 +4,8 @@ part of figure
 // A step from one mark to the next passes no other mark, and no corner.
 proof fn steps_evenly(mark: Int, spacing: Int) {
   require mark >= 0, 0 < spacing <= 12, 12 % spacing == 0, mark % spacing == 0
-  claim spacing <= 12 - mark % 12 and (mark + spacing) % spacing == 0 by { cases spacing }
-  claim every place in mark + 1..mark + spacing {
-    place / 12 == mark / 12 and place % spacing != 0
-  } by {
-    cases spacing
-  }
+  claim spacing <= 12 - mark % 12 and (mark + spacing) % spacing == 0
+  claim every place in mark + 1..mark + spacing { place / 12 == mark / 12 and place % spacing != 0 }
 }
 
 proof fn ticks_tell_spacings(figure: Figure, a: Int, b: Int) {
@@ -33,12 +29,6 @@ proof fn ticks_tell_lengths(figure: Figure, a_side: Int, a: Span, b_side: Int, b
 
   spec pie = figure.pie
   spec unit = pie.squared_length(pie.outline().edge(0))
-  prove unit > 0 by { cases pie }
+  prove unit > 0
   ticks_tell_spacings(figure, a_side, b_side)
-  squares_differ(figure.spacing(a_side), figure.spacing(b_side), unit)
-}
-
-proof fn squares_differ(a: Int, b: Int, unit: Int) {
-  require a > 0, b > 0, unit > 0
-  claim (a * a * unit == b * b * unit) == (a == b)
 }

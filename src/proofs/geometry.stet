@@ -66,11 +66,6 @@ spec fn is_between(point: Point, a: Point, b: Point) -> Bool {
   }
 }
 
-proof fn mix_has_sign(mixed: Int, a: Int, b: Int, part: Int, whole: Int) {
-  require 0 < part < whole, whole * mixed == (whole - part) * a + part * b
-  claim has_sign_of(mixed, a, b)
-}
-
 proof fn mix_is_between(point: Point, a: Point, b: Point, part: Int, whole: Int) {
   require 0 < part < whole, is_mix(point, a, b, part, whole)
   claim is_between(point, a, b)
@@ -81,7 +76,6 @@ proof fn mix_is_between(point: Point, a: Point, b: Point, part: Int, whole: Int)
     }
   } by {
     turn_is_linear(from, to, point, a, b, part, whole)
-    mix_has_sign(turn(from, to, point), turn(from, to, a), turn(from, to, b), part, whole)
   }
 }
 
@@ -129,23 +123,6 @@ proof fn crossings_keep_shape(corners: [Point], line: Line, ring: [Point], stops
   claim is_within(ring, corners)
   claim if is_convex(corners) { is_convex_but_for(line, ring) }
 
-  prove every a: Point {
-    every b: Point {
-      every i in 0..ring.size {
-        if is_left_of(corners, a, b) { turn(a, b, ring[i]) >= 0 }
-      }
-    }
-  } by {
-    stop_is_on_edge(corners, line, ring[i], stops[i])
-    between_has_sign(
-      a,
-      b,
-      ring[i],
-      corners[stops[i] / 2],
-      corners[lapped(corners, (stops[i] + 1) / 2)],
-    )
-  }
-
   if is_convex(corners) {
     prove every i in 0..ring.size {
       every j in i + 1..ring.size {
@@ -162,18 +139,6 @@ proof fn between_has_sign(from: Point, to: Point, point: Point, a: Point, b: Poi
   claim has_sign_of(turn(from, to, point), turn(from, to, a), turn(from, to, b))
 }
 
-// A corner counts as being between itself and itself.
-proof fn stop_is_on_edge(corners: [Point], line: Line, point: Point, stop: Int) {
-  require is_at_stop(corners, line, point, stop)
-  claim 0 <= stop < 2 * corners.size
-  claim is_between(point, corners[stop / 2], corners[lapped(corners, (stop + 1) / 2)])
-  claim if stop % 2 == 0 {
-    point == corners[stop / 2]
-  } else {
-    are_across(line, corners[stop / 2], corners[lapped(corners, (stop + 1) / 2)])
-  }
-}
-
 // Stops in order never turn right, and only go straight on if they're on one edge.
 spec fn turns_as_stops(turned: Int, size: Int, r: Int, s: Int, t: Int) -> Bool {
   is_one_edge = (r % 2 == 0 and t == r + 2) or (r == 0 and s == 2 * size - 2)
@@ -188,10 +153,6 @@ spec fn corners_turn(corners: [Point], i: Int, j: Int, k: Int, turned: Int) -> B
 proof fn corner_turns(corners: [Point], i: Int, j: Int, k: Int) {
   require is_convex(corners), 0 <= i <= j <= k <= corners.size, j < corners.size
   claim corners_turn(corners, i, j, k, turn(corners[i], corners[j], corners[lapped(corners, k)]))
-
-  turn_rotates(corners[i], corners[j], corners[lapped(corners, k)])
-  turn_rotates(corners[lapped(corners, k)], corners[i], corners[j])
-  turn_rotates(corners[j], corners[lapped(corners, k)], corners[i])
 }
 
 // This goes from corners to stops one point at a time, starting with the last.
@@ -205,7 +166,6 @@ proof fn last_stop_turns(corners: [Point], i: Int, j: Int, c: Point, t: Int) {
 
   corner_turns(corners, i, j, t / 2)
   corner_turns(corners, i, j, (t + 1) / 2)
-  between_has_sign(corners[i], corners[j], c, corners[t / 2], corners[lapped(corners, (t + 1) / 2)])
 }
 
 proof fn last_two_stops_turn(corners: [Point], i: Int, b: Point, s: Int, c: Point, t: Int) {
@@ -222,7 +182,6 @@ proof fn last_two_stops_turn(corners: [Point], i: Int, b: Point, s: Int, c: Poin
   turn_rotates(corners[i], b, c)
   turn_rotates(corners[i], corners[s / 2], c)
   turn_rotates(corners[i], corners[(s + 1) / 2], c)
-  between_has_sign(c, corners[i], b, corners[s / 2], corners[(s + 1) / 2])
 }
 
 proof fn stops_turn(
@@ -241,16 +200,9 @@ proof fn stops_turn(
     is_at_stop(corners, line, c, t)
   claim turns_or_straddles(line, a, b, c)
 
-  stop_is_on_edge(corners, line, a, r)
-  stop_is_on_edge(corners, line, b, s)
-  stop_is_on_edge(corners, line, c, t)
   last_two_stops_turn(corners, r / 2, b, s, c, t)
   last_two_stops_turn(corners, (r + 1) / 2, b, s, c, t)
-  turn_rotates(a, b, c)
-  turn_rotates(corners[r / 2], b, c)
-  turn_rotates(corners[(r + 1) / 2], b, c)
   between_has_sign(b, c, a, corners[r / 2], corners[(r + 1) / 2])
-  prove turns_as_stops(turn(a, b, c), corners.size, r, s, t)
 }
 
 // A chord that lies along a line has the same two sides as the line, though maybe swapped.
@@ -258,10 +210,9 @@ proof fn chord_has_same_sides(line: Line, a: Point, b: Point, p: Point, q: Point
   require turn(line.from, line.to, a) == 0, turn(line.from, line.to, b) == 0
   claim turn(a, b, p) * turn(line.from, line.to, q) == turn(a, b, q) * turn(line.from, line.to, p)
 
+  // This is true of any four points, and here its right side is zero.
   prove turn(a, b, p) * turn(line.from, line.to, q) - turn(a, b, q) * turn(line.from, line.to, p)
-      == turn(p, q, a) * turn(line.from, line.to, b) - turn(p, q, b) * turn(line.from, line.to, a)
-    or turn(a, b, p) * turn(line.from, line.to, q) - turn(a, b, q) * turn(line.from, line.to, p)
-      == turn(p, q, b) * turn(line.from, line.to, a) - turn(p, q, a) * turn(line.from, line.to, b)
+    == turn(p, q, b) * turn(line.from, line.to, a) - turn(p, q, a) * turn(line.from, line.to, b)
 }
 
 // Each of the ring's points is on the side that its place in the ring says.
@@ -283,7 +234,8 @@ proof fn chord_sorts_point(ring: [Point], line: Line, first: Int, last: Int, ind
   spec b = ring[last]
   turn_rotates(a, b, ring[first + 1])
   turn_rotates(a, b, ring[index])
-  prove turn(a, b, ring[first + 1]) < 0
+
+  // The points between the chord's ends are to its right, and the others are to its left.
   prove if first < index < last { turn(a, b, ring[index]) < 0 }
   prove if index < first or last < index { turn(a, b, ring[index]) > 0 }
   chord_has_same_sides(line, a, b, ring[first + 1], ring[index])

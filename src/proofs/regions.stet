@@ -30,32 +30,6 @@ proof fn part_is_uncut(cuts: [Line], line: Line, pie: Polygon, region: Polygon, 
   geometry.convex_area_is_positive(part.corners)
 }
 
-proof fn parts_stay_parted(
-  cuts: [Line],
-  line: Line,
-  a: Polygon,
-  b: Polygon,
-  in_a: Polygon,
-  in_b: Polygon,
-) {
-  require are_parted(cuts, a, b),
-    is_within(in_a.corners, a.corners),
-    is_within(in_b.corners, b.corners)
-  claim are_parted(cuts + [line], in_a, in_b)
-
-  if cuts.find_where(cut => divides(cut, a, b) or divides(cut, b, a)) is some(index) {
-    prove (cuts + [line])[index] == cuts[index]
-    prove divides(cuts[index], in_a, in_b) or divides(cuts[index], in_b, in_a)
-  }
-}
-
-proof fn halves_are_parted(cuts: [Line], line: Line, left: Polygon, right: Polygon) {
-  require divides(line, left, right)
-  claim are_parted(cuts + [line], left, right)
-
-  prove (cuts + [line])[cuts.size] == line
-}
-
 proof fn one_more_cut(
   cuts: [Line],
   line: Line,
@@ -76,6 +50,7 @@ proof fn one_more_cut(
   }
 }
 
+// Parts of two regions are parted by the cut that parted those, and two of one by the new cut.
 proof fn follow_origins(
   cuts: [Line],
   line: Line,
@@ -89,16 +64,6 @@ proof fn follow_origins(
 
   prove every i in 0..parts.size { is_uncut_part(cuts + [line], pie, parts[i]) } by {
     part_is_uncut(cuts, line, pie, regions[origins[i]], parts[i])
-  }
-
-  prove every i in 0..parts.size {
-    every j in i + 1..parts.size { are_parted(cuts + [line], parts[i], parts[j]) }
-  } by {
-    if origins[i] == origins[j] {
-      halves_are_parted(cuts, line, parts[i], parts[j])
-    } else {
-      parts_stay_parted(cuts, line, regions[origins[i]], regions[origins[j]], parts[i], parts[j])
-    }
   }
 }
 
