@@ -9,7 +9,7 @@
 
 ## Rules that must always hold
 1. The answer on the back is exactly the share that's shaded on the front, in lowest terms.
-2. The regions add up to one whole pie.
+2. The regions are the ones that the cuts make. They don't overlap, and add up to one whole pie.
 3. Every cut runs between two printed marks, so I never have to measure.
 4. Two lengths on the rim have the same ticks if they're equal, and only then.
 5. Every card has an explanation, and it takes no more steps than I chose.

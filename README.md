@@ -33,25 +33,50 @@ thousands with the default.
 ## What's proved, checked and tested
 
 **Proved,** for every puzzle that's made:
-- The areas of the regions add up to exactly the area of the pie.
-- The answer is exactly the area of the shaded regions over the pie's, and is in lowest terms.
+- The regions are the ones that the cuts make. Each is convex, has some area, lies inside the pie
+  and has no cut through it. Any two are on opposite sides of some cut, so they don't overlap, and
+  their areas add up to exactly the pie's.
+- The answer is exactly the area of the shaded regions over the pie's, and is in lowest terms. The
+  shapes that are listed for a shading are all regions, and together have just that area.
 - Both ends of every cut are among the figure's marks.
-- The dealer never gives a puzzle whose explanation has more steps than its limit, and the
-  explanation is told in just that many steps.
+- The lengths from each mark to the next go all round the rim, and each gets at least one tick. Two
+  get the same number if they're equal, and only then.
+- An explanation is told in as many steps as were counted against the limit.
+- Chance is used at most once, and never if a seed is given. The code that makes and saves the cards
+  can't read the clock or the environment, and only uses files to make folders and to save.
+
+These proofs stop at the exact figure, before it's turned into SVG. They take as given the two
+outlines, the point that each place on the rim stands for, and the formula for a length, all in
+src/pie.stet. They don't say that a puzzle is found, or that the checks below never fail.
 
 **Checked on every card,** by code apart from the searches, which stops the program if it fails:
+- The explanation has no more steps than the limit.
 - Counted triangles are identical, fill the pie without overlap, and cross no cut.
+- Each base, height and end of an easy piece has the size that's stated, and can be read off the
+  marks or a bow tie. A bow tie's two triangles are similar.
 - Each easy piece has the area that its measures give, and is there to take away or free to add.
 - The explanation ends with the shaded regions and the answer.
 
+It's proved that no puzzle is dealt without these checks, and that fractions are added, subtracted
+and multiplied exactly. That the checks refuse a false explanation is only tested, on examples.
+
 **Only tested:**
-- That the regions are the ones that the cuts make, with no overlap, and that puzzles are found.
-- The options, the wording, and that a seed repeats its cards.
-- The drawing. test/read_cards.py measures 360 saved cards from their SVG alone: the dots, the
-  ticks, the shaded area, the number of steps, and each step's triangles, labels and sums.
+- That puzzles are found, the options, and which figures, shadings and explanations are chosen.
+- That a seed gives the same key and the same files again, byte for byte.
+- The drawing and the wording. test/read_cards.py reads 360 saved cards from their SVG alone, and
+  works out their regions again in exact fractions. It needs Python 3.10 or later, and checks that:
+  - the front's dots and ticks are right, and its shading comes to exactly the answer
+  - every picture on the back has the front's figure, and the one by the answer has its shading
+  - each shaded triangle of a count has one number in it, and no other triangle has any
+  - each step shows all its pieces, follows from the last, and has the labels, words and sums that
+    its picture gives, and the answer key says the same
+  - shading and lines have ink in the style sheet, and no shading is painted over a line
+
+No test renders a card, so nothing checks how it looks in a browser, or that labels don't collide.
 
 ## The code
 
 In src/, a puzzle passes from `sketch` (cuts) through `regions` and `shading` to `tiling`, `pieces`
-and `plans` (the searches). `explanation` checks it, `deck` picks it, `steps` words it, and `front`
-and `back` draw it. All geometry before the drawing is in whole numbers.
+and `plans` (the searches). `explanation` and `ruler` check it, `deck` picks it, `steps` words it,
+and `front` and `back` draw it. All geometry before the drawing is in whole numbers. The longer
+proofs are in src/proofs/.
