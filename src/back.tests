@@ -1,5 +1,6 @@
 import ./deck { Dealer }
 import ./pie { Pie }
+import ./regions
 import ./samples
 
 test "the tilted square's back shows twenty triangles twice, and numbers four" {
@@ -25,4 +26,24 @@ test "a back has one picture for each step" {
     expect drawn.count("class=\"step\"") == dealt.explanation.step_count()
     expect not drawn.contains("NaN")
   }
+}
+
+// The lines of a card's SVG that draw something of this class.
+fn elements(drawn: Str, class: Str) -> List<Text> {
+  drawn.lines().filter(line => line.contains("class=\"{class}\"")).map(line => "{line}")
+}
+
+fn numbers_in(element: Str, attribute: Str) -> List<F64> {
+  rest = element.cut_text(" {attribute}=\"").1 else panic("no such attribute")
+  rest.cut('"').0.replace(",", " ").words().map(word => word.to_float() else panic("not a number"))
+}
+
+test "a height that falls outside a hexagon stops short of the caption" {
+  // The middle one of these regions stands on the second side, and leans far over its end.
+  fan = samples.sliced(:hexagon, [(0, 15), (0, 18)])
+  leaning = fan.regions.find_where(region => region.edges().has(Pie.hexagon.stretch(15, 3)))
+  drawn = draw(samples.puzzle_of(fan, regions.only(leaning else panic("no such region"))), "Card 1")
+  [_, _, _, foot] = numbers_in(elements(drawn, "height")[0], "points") else panic("not a line")
+  words = elements(drawn, "words")[0]
+  expect foot < numbers_in(words, "y")[0] - numbers_in(words, "font-size")[0]
 }
