@@ -8,6 +8,7 @@ import xml.etree.ElementTree as xml
 from fractions import Fraction
 from pathlib import Path
 
+from clutter import FOOT, check_pictures_fit
 from exact import Pie, area, edges, is_inside, middle, turn
 from ink import check_ink
 from pictures import BLUR, NAMES, Picture, named, shapes, sums_of, words_of
@@ -107,7 +108,7 @@ def check_room(steps):
     """Each step's writing stays below its own rule and above the next, or the note at the foot."""
     tops = [shapes(step, "frame")[0][0][1] for step in steps]
     for step, top in zip(steps, tops):
-        bottom = min((other for other in tops if other > top), default=950)
+        bottom = min((other for other in tops if other > top), default=FOOT)
         for node in named(step, "words") + named(step, "term"):
             assert top + float(node.get("font-size")) < float(node.get("y")) < bottom, "it overflows"
 
@@ -155,6 +156,7 @@ def check_card(front_path, footer, max_steps, seen):
     assert [named(step, "small") for step in steps] == [[picture.node] for picture in pictures]
     assert 1 <= len(steps) <= max_steps
     check_room(steps)
+    check_pictures_fit(steps)
     for step in steps:
         check_step(step)
     if named(back, "tile"):
