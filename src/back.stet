@@ -70,7 +70,7 @@ fn panel(
   cell: Spot,
 ) -> Html {
   // This leaves room for a hexagon, and for the labels around it.
-  box = Spot { x: 1.16 * layout.picture + 50.0, y: 1.16 * layout.picture + 26.0 }
+  box = Spot { x: 1.16 * layout.picture + 54.0, y: 1.16 * layout.picture + 26.0 }
   center = if layout.is_beside {
     Spot { x: box.x / 2.0, y: cell.y / 2.0 }
   } else {

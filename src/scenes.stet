@@ -8,7 +8,9 @@ import ./steps { Scene }
 import ./svg { Spot }
 import ./view { View }
 
-pub fn draw(view: View, puzzle: Puzzle, scene: Scene) -> Html {
+// The picture takes no more room than a pie in the given view would, apart from its labels.
+pub fn draw(given: View, puzzle: Puzzle, scene: Scene) -> Html {
+  view = given.making_room_for(measured_triangles(scene).map(shape => foot_of(given, shape)))
   sliced = puzzle.sliced
   figure = view.figure(sliced.figure)
   shaded = sliced.shapes(puzzle.shaded)
@@ -48,6 +50,21 @@ pub fn draw(view: View, puzzle: Puzzle, scene: Scene) -> Html {
   }
 
   svg.group("small", parts)
+}
+
+// The triangles whose heights are drawn.
+fn measured_triangles(scene: Scene) -> List<Polygon> {
+  match scene {
+    :dividing(_) | :counting(_, _) => []
+    :comparing(group) => {
+      piece = group.pieces[0]
+      [piece.shape, piece.twin else panic("a bow tie has a twin")]
+    }
+    :moving(move, _) => match move.group.measure {
+      :half | :strip(_, _) => []
+      :triangle(_, _) | :bow_tie(_, _) => [move.group.pieces[0].shape]
+    }
+  }
 }
 
 // Numbers the triangles in reading order, each in the largest circle that it holds.
@@ -114,7 +131,7 @@ fn altitude(view: View, triangle: Polygon, height: Fraction) -> Html {
   start = view.spot(triangle.corner(0))
   tip = view.spot(triangle.corner(2))
   along = start.heading(view.spot(triangle.corner(1)))
-  foot = start.plus(along.times(tip.minus(start).dot(along)))
+  foot = foot_of(view, triangle)
 
   // A label on a short line would hide it, and the triangle too.
   size = label_size(view)
@@ -125,6 +142,13 @@ fn altitude(view: View, triangle: Polygon, height: Fraction) -> Html {
     svg.line("height", tip, foot),
     svg.label("height-label", tip.midway_to(foot).plus(along.times(shift)), size, "{height}"),
   ])
+}
+
+// Where a triangle's height meets the line of its base. In a hexagon, that can be outside the pie.
+fn foot_of(view: View, triangle: Polygon) -> Spot {
+  start = view.spot(triangle.corner(0))
+  along = start.heading(view.spot(triangle.corner(1)))
+  start.plus(along.times(view.spot(triangle.corner(2)).minus(start).dot(along)))
 }
 
 fn label_size(view: View) -> F64 { 7.5 + view.height / 32.0 }

@@ -15,6 +15,26 @@ pub fn View.spot(self, point: Point) -> Spot {
   @center.plus(Spot { x: across, y: -F64(point.y) }.times(@height / 2.0 / F64(reach)))
 }
 
+// Moves and shrinks the pie until it and these spots around it need no more room than it did alone.
+pub fn View.making_room_for(self, spots: [Spot]) -> View {
+  corners = @pie.outline().corners.map(corner => @spot(corner))
+  (_, room) = bounds(corners)
+  (middle, needed) = bounds(corners + spots)
+  scale = min(room.x / needed.x, room.y / needed.y)
+  View { ..self, center: @center.plus(@center.minus(middle).times(scale)), height: @height * scale }
+}
+
+// The middle and the size of the smallest box that holds some spots.
+fn bounds(spots: [Spot]) -> (Spot, Spot) {
+  var low = spots[0], high = spots[0]
+  for spot in spots {
+    low = Spot { x: min(low.x, spot.x), y: min(low.y, spot.y) }
+    high = Spot { x: max(high.x, spot.x), y: max(high.y, spot.y) }
+  }
+
+  (low.midway_to(high), high.minus(low))
+}
+
 pub fn View.line(self, class: Str, line: Line) -> Html {
   svg.line(class, @spot(line.from), @spot(line.to))
 }
