@@ -47,3 +47,15 @@ test "a height that falls outside a hexagon stops short of the caption" {
   words = elements(drawn, "words")[0]
   expect foot < numbers_in(words, "y")[0] - numbers_in(words, "font-size")[0]
 }
+
+test "the label of a height along the rim hides none of the dots that give it" {
+  // Each corner that's cut off is one quarter of a side by two.
+  tilted = samples.sliced(:square, [(3, 42), (6, 15), (18, 27), (30, 39)])
+  drawn = draw(samples.puzzle_of(tilted, samples.middle(tilted)), "Card 1")
+  [x1, y1, x2, y2] = numbers_in(elements(drawn, "patch")[0], "points") else panic("not a line")
+  label = Spot { x: x1, y: y1 }.midway_to(Spot { x: x2, y: y2 })
+  for mark in elements(drawn, "mark") {
+    dot = Spot { x: numbers_in(mark, "cx")[0], y: numbers_in(mark, "cy")[0] }
+    expect dot.distance(label) > (x2 - x1) / 2.0 + numbers_in(mark, "r")[0]
+  }
+}
