@@ -8,7 +8,7 @@ import xml.etree.ElementTree as xml
 from fractions import Fraction
 from pathlib import Path
 
-from clutter import FOOT, check_pictures_fit
+from clutter import FOOT, check_labels, check_pictures_fit
 from exact import Pie, area, edges, is_inside, middle, turn
 from ink import check_ink
 from pictures import BLUR, NAMES, Picture, named, shapes, sums_of, words_of
@@ -157,6 +157,7 @@ def check_card(front_path, footer, max_steps, seen):
     assert 1 <= len(steps) <= max_steps
     check_room(steps)
     check_pictures_fit(steps)
+    check_labels(steps)
     for step in steps:
         check_step(step)
     if named(back, "tile"):
