@@ -5,7 +5,7 @@ import ./geometry { Line, Polygon }
 import ./pieces { Measure, Piece }
 import ./puzzle { Puzzle }
 import ./steps { Scene }
-import ./svg { Spot }
+import ./svg { Label, Spot }
 import ./view { View }
 
 // The picture takes no more room than a pie in the given view would, apart from its labels.
@@ -122,7 +122,7 @@ fn length(view: View, edge: Line, value: Fraction) -> Html {
   gap = Spot { x: outward.x * 1.7 * size, y: outward.y * 1.25 * size }
   Html.join([
     svg.line("base", from, to),
-    svg.label("base-label", from.midway_to(to).plus(gap), size, "{value}"),
+    Label { center: from.midway_to(to).plus(gap), size, digits: "{value}" }.draw("base-label"),
   ])
 }
 
@@ -130,18 +130,35 @@ fn length(view: View, edge: Line, value: Fraction) -> Html {
 fn altitude(view: View, triangle: Polygon, height: Fraction) -> Html {
   start = view.spot(triangle.corner(0))
   tip = view.spot(triangle.corner(2))
-  along = start.heading(view.spot(triangle.corner(1)))
   foot = foot_of(view, triangle)
-
-  // A label on a short line would hide it, and the triangle too.
-  size = label_size(view)
-  aside = if foot.minus(view.center).dot(along) > 0.0 { -1.3 } else { 1.3 }
-  shift = if tip.distance(foot) < 4.0 * size { aside * size } else { 0.0 }
   Html.join([
     svg.line("helper", start, foot),
     svg.line("height", tip, foot),
-    svg.label("height-label", tip.midway_to(foot).plus(along.times(shift)), size, "{height}"),
+    height_label(view, tip, foot, height).draw("height-label"),
   ])
+}
+
+// Puts a label as near to the middle of a height as it can go without hiding the rim's marks.
+fn height_label(view: View, tip: Spot, foot: Spot, height: Fraction) -> Label {
+  size = label_size(view)
+  across = tip.heading(foot).turned()
+  outward = if foot.minus(view.center).dot(across) < 0.0 { across.times(-1.0) } else { across }
+
+  // A label on a short line would hide it, and the triangle too.
+  var aside = if tip.distance(foot) < 4.0 * size { 1.3 * size } else { 0.0 }
+
+  // This ends, since any spot that's far enough aside is outside the pie.
+  loop {
+    for shift in [aside, -aside] {
+      for part in [0.5, 0.65, 0.35] {
+        center = tip.plus(foot.minus(tip).times(part)).plus(outward.times(shift))
+        label = Label { center, size, digits: "{height}" }
+        if view.is_off_rim(label) { return label }
+      }
+    }
+
+    aside += 0.25 * size
+  }
 }
 
 // Where a triangle's height meets the line of its base. In a hexagon, that can be outside the pie.

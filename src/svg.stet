@@ -57,10 +57,21 @@ pub fn text(class: Str, at: Spot, size: F64, words: Str) -> Html {
 pub fn baseline(center: Spot, size: F64) -> Spot { Spot { x: center.x, y: center.y + 0.36 * size } }
 
 // A few digits on a patch that hides whatever is behind them.
-pub fn label(class: Str, center: Spot, size: F64, digits: Str) -> Html {
-  half = Spot { x: 0.25 * size * F64(digits.size), y: 0.0 }
-  patch: Html = "<g stroke-width=\"{number(1.15 * size)}\">{line("patch", center.minus(half), center.plus(half))}</g>\n"
-  group(class, [patch, text("bold", baseline(center, size), size, digits)])
+pub data Label { center: Spot, size: F64, digits: Text }
+
+// The patch is a thick, level line with round ends.
+fn Label.half_line(self) -> Spot { Spot { x: 0.25 * @size * F64(@digits.size), y: 0.0 } }
+fn Label.thickness(self) -> F64 { 1.15 * @size }
+
+// How far the patch goes from its center in some heading.
+pub fn Label.reach(self, heading: Spot) -> F64 {
+  @half_line().dot(heading).abs() + @thickness() / 2.0
+}
+
+pub fn Label.draw(self, class: Str) -> Html {
+  stroke = line("patch", @center.minus(@half_line()), @center.plus(@half_line()))
+  patch: Html = "<g stroke-width=\"{number(@thickness())}\">{stroke}</g>\n"
+  group(class, [patch, text("bold", baseline(@center, @size), @size, @digits)])
 }
 
 pub fn group(class: Str, parts: [Html]) -> Html { "<g class=\"{class}\">\n{parts}</g>\n" }

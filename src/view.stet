@@ -3,7 +3,7 @@ import markup
 import ./figure { Figure }
 import ./geometry { Line, Point, Polygon, reach }
 import ./pie { Pie }
-import ./svg { Spot }
+import ./svg { Label, Spot }
 
 // The pie is centered in a box that's `height` tall. A hexagon is a little wider than that.
 pub data View { pie: Pie, center: Spot, height: F64 }
@@ -60,9 +60,24 @@ pub fn View.figure(self, figure: Figure) -> Html {
   Html.join(parts)
 }
 
+// How far a tick reaches on each side of the rim, which is further than a dot does.
+fn View.mark_reach(self) -> F64 { 1.5 + @height / 60.0 }
+
+// Whether a label is wholly inside the rim or wholly outside it, and so hides no dot or tick.
+pub fn View.is_off_rim(self, label: Label) -> Bool {
+  gaps = @pie.outline().edges().map(edge => {
+    from = @spot(edge.from)
+    outward = from.heading(@spot(edge.to)).turned()
+    (label.center.minus(from).dot(outward), label.reach(outward) + @mark_reach() + 1.0)
+  })
+
+  gaps.all(((outside, needed)) => outside < -needed)
+    or gaps.any(((outside, needed)) => outside > needed)
+}
+
 fn View.ticks(self, from: Spot, to: Spot, count: Int) -> Html {
   along = from.heading(to)
-  half_tick = along.turned().times(1.5 + @height / 60.0)
+  half_tick = along.turned().times(@mark_reach())
   ticks = List.filled_by(count, index => {
     shift = (F64(index) - F64(count - 1) / 2.0) * (1.0 + @height / 80.0)
     middle = from.midway_to(to).plus(along.times(shift))
