@@ -83,3 +83,18 @@ test "a folder that can't be made is reported" with scenarios {
     expect read_file("notes") == "mine"
   })
 }
+
+fn foot_of(side: Str) -> Text {
+  line = side.lines().last_where(each_line => each_line.starts_with("<text")) else panic("no text")
+  (line.cut('>').1 else panic("no tag")).trim_suffix("</text>")
+}
+
+test "a card that's left from a run with the same seed can be told from the new ones"
+    with scenarios {
+  with_tool(() => {
+    expect run_command("-n 2 --seed 7 --shape hexagon").exit_code == 0
+    expect run_command("-n 1 --seed 7 --shape square").exit_code == 0
+    expect run_command("-n 2 --seed 7 --shape square -o fresh").exit_code == 0
+    expect foot_of(saved("cards", 2)[2]) != foot_of(saved("fresh", 2)[2])
+  })
+}
