@@ -38,3 +38,18 @@ for number in 1 2 3 4 5 6 7 8; do
 done
 head -n "$(wc -l < few/key)" hundred/key | cmp - few/key
 test "$(ls hundred/card-???-*.svg | wc -l)" = 200
+
+# Whatever the options, two sides with the same line at their foot are of the same card.
+for seed in 7 8; do
+  for steps in 1 2 3 4 5 6 7; do
+    for shape in square hexagon both; do
+      deal "deck-$seed-$steps-$shape" -n 4 --seed "$seed" --steps "$steps" --shape "$shape"
+    done
+  done
+done
+for side in front back; do
+  for file in deck-*/card-*-$side.svg; do
+    echo "$(grep '^<text' "$file" | tail -n 1)|$(cksum < "$file")"
+  done | sort -u | cut -d '|' -f 1 | uniq -d > shared-feet
+  test ! -s shared-feet || { echo "different cards have the same foot"; exit 1; }
+done
