@@ -29,5 +29,5 @@
 - Every cut borders the shading somewhere, and the shading is as symmetric as the cuts.
 - No two cards of a run have the same cuts, even turned or flipped. Different seeds may share a card.
 - A larger `--count` keeps the first cards the same. From 100 on, file names get more digits.
-- A run removes nothing, so cards from an earlier, larger run stay in the folder. The seed at the
-  foot of each side tells them apart.
+- A run removes nothing, so cards from an earlier, larger run stay in the folder. The foot of each
+  side tells them apart, as it gives the seed, steps and shape that make that card again.

@@ -2,6 +2,7 @@ import cli
 import io
 import ./back
 import ./deck { Dealer }
+import ./explanation
 import ./front
 import ./key
 import ./pie { Pie }
@@ -41,7 +42,8 @@ fn run(options: Options) uses Random, Console, files {
   claim never uses files except [io.make_folders, io.save]
 
   seed = options.seed else Random.below(1_000_000)
-  var dealer = Dealer(seed, options.steps)
+  steps = min(options.steps, explanation.longest)
+  var dealer = Dealer(seed, steps)
   folder: Path = options.out?.path() else "cards"
   io.make_folders(folder)
   Console.print("Seed {seed}\n")
@@ -50,7 +52,9 @@ fn run(options: Options) uses Random, Console, files {
     pie = pie_for(options.shape, number)
     puzzle = dealer.deal(pie) else fail RanOut { made: number - 1, pie }
     name = "card-{number.zero_pad(digits)}"
-    footer = "Card {number} · seed {seed}"
+
+    // This has all that decides the card, so no other card has the same.
+    footer = "Card {number} · seed {seed} · steps {steps} · shape {options.shape}"
     io.save("{folder}/{name}-front.svg", front.draw(puzzle, footer))
     io.save("{folder}/{name}-back.svg", back.draw(puzzle, footer))
     Console.print(key.entry(number, puzzle))

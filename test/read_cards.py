@@ -189,7 +189,8 @@ for max_steps in range(1, 7):
     entries, seen = [], set()
     for number, path in enumerate(sorted(folder.glob("*-front.svg")), 1):
         print(path)
-        entry = check_card(path, f"Card {number} · seed {max_steps}", max_steps, seen)
+        footer = f"Card {number} · seed {max_steps} · steps {max_steps} · shape both"
+        entry = check_card(path, footer, max_steps, seen)
         entries.append(f"Card {number}: {entry}\n")
     assert len(entries) == 60 and key == f"Seed {max_steps}\n\n" + "".join(entries)
     keys += key
