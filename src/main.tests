@@ -98,3 +98,14 @@ test "a card that's left from a run with the same seed can be told from the new 
     expect foot_of(saved("cards", 2)[2]) != foot_of(saved("fresh", 2)[2])
   })
 }
+
+test "a back that can't be replaced isn't left with a new front" with scenarios {
+  with_tool(() => {
+    expect run_command("-n 1 --seed 4").exit_code == 0
+    before = saved("cards", 1)
+    scenarios.main_host().edit_disk(disk => disk.denied = ["cards/card-01-back.svg"])
+    expect run_command("-n 1 --seed 5").exit_code == 3
+    scenarios.main_host().edit_disk(disk => disk.denied = [])
+    expect saved("cards", 1).map(side => foot_of(side)) == before.map(side => foot_of(side))
+  })
+}
