@@ -109,3 +109,27 @@ test "a back that can't be replaced isn't left with a new front" with scenarios 
     expect saved("cards", 1).map(side => foot_of(side)) == before.map(side => foot_of(side))
   })
 }
+
+// Whether any answer on the first card's back is the answer to its front.
+fn is_safe_to_print() -> Bool {
+  [front_side, back_side] = saved("cards", 1) else panic("a card has two sides")
+  not back_side.contains("is shaded") or foot_of(back_side) == foot_of(front_side)
+}
+
+test "however a run is stopped, no front has another card's answer on its back" with scenarios {
+  with_tool(() => {
+    expect run_command("-n 1 --seed 4 --steps 1").exit_code == 0
+    ran = simulate(() => run_command("-n 1 --seed 5 --steps 1"))
+    expect is_safe_to_print()
+
+    // Running it again finishes the card.
+    if ran.exit_code != 0 { expect run_command("-n 1 --seed 5 --steps 1").exit_code == 0 }
+    expect saved("cards", 1).all(side => side.contains("is shaded") and side.contains("seed 5"))
+  })
+}
+
+test "two runs into one folder at the same time don't mix their cards" with scenarios {
+  with_tool(() => {
+    scenarios.check_concurrent("-n 1 --seed 4 --steps 1", "-n 1 --seed 5 --steps 1")
+  })
+}
