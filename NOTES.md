@@ -31,3 +31,5 @@
 - A larger `--count` keeps the first cards the same. From 100 on, file names get more digits.
 - A run removes nothing, so cards from an earlier, larger run stay in the folder. The foot of each
   side tells them apart, as it gives the seed, steps and shape that make that card again.
+- A run that's stopped, or can't save, may leave one card whose back says that it wasn't finished.
+  It never leaves a front with another card's answer. A second run into a folder waits for the first.

@@ -46,6 +46,12 @@ pub fn draw(puzzle: Puzzle, footer: Str) -> Text {
   svg.card("{puzzle.answer} is shaded", footer, parts)
 }
 
+// Stands in for the back while a card is being saved.
+pub fn unfinished(footer: Str) -> Text {
+  notice = "This card wasn't finished. Please make it again."
+  svg.card(notice, footer, [svg.text("bold", Spot { x: page_width / 2.0, y: 505.0 }, 26.0, notice)])
+}
+
 fn heading(puzzle: Puzzle) -> Html {
   figure = puzzle.sliced.figure
   view = View { pie: figure.pie, center: Spot { x: 215.0, y: 100.0 }, height: 116.0 }

@@ -33,19 +33,27 @@ fn pie_for(shape: Shape, number: Int) -> Pie {
   }
 }
 
-fn run(options: Options) uses Random, Console, files {
+fn run(options: Options) {
+  // A run reads no old cards, and removes nothing.
+  claim never uses files except [io.make_folders, io.lock, io.save]
+
+  folder: Path = options.out?.path() else "cards"
+  io.make_folders(folder)
+
+  // Runs into one folder take turns, or a card could get a side from each.
+  _lock = io.lock("{folder}/")
+  make_cards(options, folder)
+}
+
+fn make_cards(options: Options, folder: Path) uses Random, Console, files {
   // Chance only picks a seed that wasn't given, and nothing else from outside reaches the cards.
   claim Random.below.calls.size <= if options.seed is none { 1 } else { 0 }
   claim never uses Random except [Random.below]
-
-  // A run reads no old cards, and removes nothing.
-  claim never uses files except [io.make_folders, io.save]
+  claim never uses files except [io.save]
 
   seed = options.seed else Random.below(1_000_000)
   steps = min(options.steps, explanation.longest)
   var dealer = Dealer(seed, steps)
-  folder: Path = options.out?.path() else "cards"
-  io.make_folders(folder)
   Console.print("Seed {seed}\n")
   digits = max("{options.count}".size, 2)
   for number in 1..=options.count {
@@ -55,6 +63,9 @@ fn run(options: Options) uses Random, Console, files {
 
     // This has all that decides the card, so no other card has the same.
     footer = "Card {number} · seed {seed} · steps {steps} · shape {options.shape}"
+
+    // Any old answer goes first, so that a run that's stopped can't leave it behind a new front.
+    io.save("{folder}/{name}-back.svg", back.unfinished(footer))
     io.save("{folder}/{name}-front.svg", front.draw(puzzle, footer))
     io.save("{folder}/{name}-back.svg", back.draw(puzzle, footer))
     Console.print(key.entry(number, puzzle))
