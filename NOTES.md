@@ -3,9 +3,11 @@
 ## Open questions
 - The spec doesn't say what a step is. Here it's one numbered picture on the back of the card.
 - The spec doesn't say when a fraction is "surprisingly simple". Here its denominator is at most 12,
-  and at most half of the common denominator of the figure's regions.
+  and at most half of the common denominator of the figure's regions. That takes in the unshaded
+  ones, so on some cards nothing cancels when the shaded regions are added. Should it have to?
 - "Mark all equal lengths" is taken to mean the lengths along the rim, which are what the puzzle
-  gives. Lengths inside the pie that happen to be equal are left for the class to discover.
+  gives. Lengths inside the pie that happen to be equal are left for the class to discover. Nearly
+  every card has some. Should they be marked too, perhaps on the back alone?
 
 ## Rules that must always hold
 1. The answer on the back is exactly the share that's shaded on the front, in lowest terms.
@@ -20,7 +22,8 @@
 ## Other rules
 - Counting triangles takes two steps: divide, then count. So `--steps 1` only gives easy pieces.
 - Pieces with the same measures are taken away or added together, in one step. Finding a height
-  from similar triangles is one more, and isn't repeated on a card for the same two bases.
+  from similar triangles is one more, and isn't repeated on a card for the same two bases. The
+  search counts it each time, though, so such a card needs a higher `--steps` than it has pictures.
 - The search stops at six steps, which is what a back holds, so a larger `--steps` acts as 6.
 - A card gives the shortest explanation that was found, and counting wins a tie. Nobody is asked to
   count more than 54 triangles.

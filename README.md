@@ -28,7 +28,8 @@ the seed and an answer key. To print a card, open its files in a browser.
 
 It exits with 1 if it runs out of new puzzles, keeping those that it made, with 2 for a wrong
 option, and with 3 if it can't save. It runs out after a few hundred cards with `--steps 1`, but has
-thousands with the default.
+thousands with the default. It also stops if the key's reader does, as with `| head`, and then the
+later cards aren't made.
 
 ## What's proved, checked and tested
 
@@ -42,8 +43,8 @@ thousands with the default.
 - The lengths from each mark to the next go all round the rim, and each gets at least one tick. Two
   get the same number if they're equal, and only then.
 - An explanation is told in as many steps as were counted against the limit.
-- Chance is used at most once, and never if a seed is given. The code that makes and saves the cards
-  can't read the clock or the environment, and only uses files to make folders and to save.
+- The code that makes the cards uses chance at most once, and never if a seed is given. It can't read
+  the clock or the environment. A run only uses files to make and lock its folder, and to save.
 
 These proofs stop at the exact figure, before it's turned into SVG. They take as given the two
 outlines, the point that each place on the rim stands for, and the formula for a length, all in
@@ -62,7 +63,10 @@ and multiplied exactly. That the checks refuse a false explanation is only teste
 
 **Only tested:**
 - That puzzles are found, the options, and which figures, shadings and explanations are chosen.
-- That a seed gives the same key and the same files again, byte for byte.
+- That a seed gives the same key and the same files again, byte for byte, and that different cards
+  have different lines at their foot.
+- That a kill, a power cut, a failing disk or a second run never leaves a front with another card's
+  answer.
 - The drawing and the wording. test/read_cards.py reads 360 saved cards from their SVG alone, and
   works out their regions again in exact fractions. It needs Python 3.10 or later, and checks that:
   - the front's dots and ticks are right, and its shading comes to exactly the answer
@@ -71,8 +75,10 @@ and multiplied exactly. That the checks refuse a false explanation is only teste
   - each step shows all its pieces, follows from the last, and has the labels, words and sums that
     its picture gives, and the answer key says the same
   - shading and lines have ink in the style sheet, and no shading is painted over a line
+  - each step's picture stays in its panel and off the writing, and no label covers a dot, a tick or
+    another label
 
-No test renders a card, so nothing checks how it looks in a browser, or that labels don't collide.
+No test renders a card, so the widths of text are estimates, for Helvetica or Arial.
 
 ## The code
 
