@@ -1,13 +1,8 @@
 # Notes
 
 ## Open questions
-- The spec doesn't say what a step is. Here it's one numbered picture on the back of the card.
-- The spec doesn't say when a fraction is "surprisingly simple". Here its denominator is at most 12,
-  and at most half of the common denominator of the figure's regions. That takes in the unshaded
-  ones, so on some cards nothing cancels when the shaded regions are added. Should it have to?
-- "Mark all equal lengths" is taken to mean the lengths along the rim, which are what the puzzle
-  gives. Lengths inside the pie that happen to be equal are left for the class to discover. Nearly
-  every card has some. Should they be marked too, perhaps on the back alone?
+- `--lines` gives "the card's line under each card's heading". A map isn't called a card, so it gets
+  no line here. Should it, to copy and add `shade` to?
 
 ## Rules that must always hold
 1. The answer on the back is exactly the share that's shaded on the front, in lowest terms.
@@ -18,21 +13,36 @@
 6. The explanation is true: its triangles really are identical, its pieces really have the sizes
    that it gives, and it ends with just what's shaded.
 7. The same seed and options give me the same cards again.
+8. My own card has exactly the cuts and shading that I wrote. A region's number means the same on a
+   map and on a card, however I order or spell the cuts.
+9. Any card's line, given back with the same `--steps`, makes that card again, apart from its foot.
+10. If any line of my file is refused, nothing is saved or printed. A crossing is never rounded.
+11. Different cards have different feet, and no front is left with another card's answer.
 
 ## Other rules
-- Counting triangles takes two steps: divide, then count. So `--steps 1` only gives easy pieces.
+- Counting triangles takes two steps: divide, then count. So `--steps 1` only gives easy pieces. A
+  count that's already in lowest terms gets no sum.
 - Pieces with the same measures are taken away or added together, in one step. Finding a height
   from similar triangles is one more, and isn't repeated on a card for the same two bases. The
-  search counts it each time, though, so such a card needs a higher `--steps` than it has pictures.
-- The search stops at six steps, which is what a back holds, so a larger `--steps` acts as 6.
+  search counts it each time, though, so dealing may miss such a puzzle where it would fit.
+- The search stops at six steps, which is what a back holds, so a larger `--steps` acts as 6. For my
+  own figures it always goes that far, and `--steps` only limits the pictures on a card.
 - A card gives the shortest explanation that was found, and counting wins a tie. Nobody is asked to
   count more than 54 triangles.
-- A figure has 2 to 8 cuts and 4 to 21 regions, with no specks or very short edges. Each side has at
-  most four equal parts, and no more than its cuts need.
-- Every cut borders the shading somewhere, and the shading is as symmetric as the cuts.
-- No two cards of a run have the same cuts, even turned or flipped. Different seeds may share a card.
-- A larger `--count` keeps the first cards the same. From 100 on, file names get more digits.
-- A run removes nothing, so cards from an earlier, larger run stay in the folder. The foot of each
-  side tells them apart, as it gives the seed, steps and shape that make that card again.
+- Only lengths on the rim get ticks. Each side has at most four equal parts, and no more than its
+  cuts need.
+- A dealt figure has 2 to 8 cuts and 4 to 21 regions, with no specks or very short edges.
+- On a dealt card, every cut borders the shading somewhere, and the shading is as symmetric as the
+  cuts. The answer's denominator is at most 12, and at most half of the common denominator of all
+  the regions, shaded or not.
+- No two dealt cards of a run have the same cuts, even turned or flipped. Different seeds may share
+  a card.
+- A larger `--count` keeps the first cards the same. From 100 cards or figures on, file names get
+  more digits.
+- In my file, tabs count as spaces, a line may be indented, even before `#`, and capitals matter.
+- Every refused line is reported, wrong or unexplained, each with the first reason that's found.
+- A run removes nothing, so cards and maps from an earlier run stay in the folder. The foot of each
+  side tells them apart. A dealt card's gives the seed, steps and shape that make it again, and my
+  own has a code for its cuts and shading.
 - A run that's stopped, or can't save, may leave one card whose back says that it wasn't finished.
-  It never leaves a front with another card's answer. A second run into a folder waits for the first.
+  A second run into a folder waits for the first.
