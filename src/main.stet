@@ -16,6 +16,7 @@ data Options {
   steps: Positive = 3,   // the most steps that an explanation may take
   shape: Shape = :both,  // the shape of the pies
   seed: Int?,            // makes the same cards again (a random one by default)
+  lines: Bool,           // give each card's figure in the key, as a line
   out: cli.File?,        // the folder to save the cards in (cards by default)
 }
 
@@ -68,7 +69,7 @@ fn make_cards(options: Options, folder: Path) uses Random, Console, files {
     io.save("{folder}/{name}-back.svg", back.unfinished(footer))
     io.save("{folder}/{name}-front.svg", front.draw(puzzle, footer))
     io.save("{folder}/{name}-back.svg", back.draw(puzzle, footer))
-    Console.print(key.entry(number, puzzle))
+    Console.print(key.entry(number, puzzle, has_line: options.lines))
   }
 }
 

@@ -133,3 +133,30 @@ test "two runs into one folder at the same time don't mix their cards" with scen
     scenarios.check_concurrent("-n 1 --seed 4 --steps 1", "-n 1 --seed 5 --steps 1")
   })
 }
+
+const key_for_2027 = """
+  Card 1: 1/5 of the square is shaded.
+    Figure: square A-BC1/2 AB1/2-D B-CD1/2 C-DA1/2 shade 1 3 7 9
+    1. Divide the square into 20 identical triangles.
+    2. Count them: 4 of the 20 are shaded.
+       4/20 = 1/5
+
+  Card 2: 1/4 of the hexagon is shaded.
+    Figure: hexagon AB2/3-D B-E shade 1
+    1. These two triangles are similar. Their bases are 3 to 1, so their heights are too.
+       height = 3/4
+    2. Start with a triangle with base 1 and height 3/4.
+       1/3 × 1 × 3/4 = 1/4
+
+
+  """
+
+test "--lines gives each dealt card's line, and changes nothing else" with scenarios {
+  with_tool(() => {
+    ran = run_command("--count 2 --seed 2027 --lines")
+    expect ran.exit_code == 0 and ran.stdout == "Seed 2027\n\n{key_for_2027}"
+    expect run_command("--count 2 --seed 2027 -o plain").stdout.lines()
+      == ran.stdout.lines().filter(line => not line.starts_with("  Figure: "))
+    expect saved("plain", 2) == saved("cards", 2)
+  })
+}
