@@ -1,11 +1,10 @@
 // Draws cuts at random, and keeps the figures that would print well.
 import random { Rng }
-import ./figure { Cut, Figure }
+import ./figure { Cut, Figure, max_cuts }
 import ./geometry { Polygon }
 import ./pie { Motion, Pie, places_per_side }
 import ./regions { SlicedPie }
 
-const max_cuts = 8
 const max_regions = 21
 const max_parts_per_side = 4
 
