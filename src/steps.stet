@@ -47,6 +47,8 @@ pub fn of(puzzle: Puzzle) -> List<Step> {
 fn counting_steps(puzzle: Puzzle, triangles: [Polygon]) -> List<Step> {
   shaded = explanation.shaded_triangles(triangles, puzzle.sliced, puzzle.shaded)
   verb = if shaded.size == 1 { "is" } else { "are" }
+  is_lowest = triangles.size == puzzle.answer.denominator
+  count = Term.out_of(shaded.size, triangles.size)
   [
     Step {
       words: "Divide the {puzzle.sliced.figure.pie.name} into {triangles.size} identical triangles.",
@@ -55,7 +57,7 @@ fn counting_steps(puzzle: Puzzle, triangles: [Polygon]) -> List<Step> {
     },
     Step {
       words: "Count them: {shaded.size} of the {triangles.size} {verb} shaded.",
-      sums: [equation([:out_of(shaded.size, triangles.size)], puzzle.answer)],
+      sums: if is_lowest { [] } else { [equation([count], puzzle.answer)] },
       scene: :counting(triangles, shaded),
     },
   ]

@@ -1,3 +1,5 @@
+import ./numbering
+import ./regions
 import ./samples
 
 fn told(sliced: SlicedPie, shaded: RegionSet) -> List<Text> {
@@ -12,6 +14,12 @@ test "the tilted square is told by counting" {
     "Count them: 4 of the 20 are shaded.",
     "4/20 = 1/5",
   ]
+}
+
+test "a count that's already in lowest terms gets no sum" {
+  tilted = samples.tilted_square()
+  expect told(tilted, samples.middle(tilted) | regions.only(numbering.order(tilted)[1]))
+    == ["Divide the square into 20 identical triangles.", "Count them: 7 of the 20 are shaded."]
 }
 
 test "the pink triangle is told by its bow tie" {
