@@ -19,12 +19,16 @@ pub fn corner_name(pie: Pie, corner: Int) -> Text {
   letters[index..index + 1]
 }
 
+pub fn side_name(pie: Pie, side: Int) -> Text {
+  corner_name(pie, side) + corner_name(pie, side + 1)
+}
+
 // Names a mark counterclockwise, as `AB1/3` and not `BA2/3`.
 fn mark_name(pie: Pie, place: Int) -> Text {
   side = place / places_per_side
   along = place % places_per_side
   if along == 0 { return corner_name(pie, side) }
-  "{corner_name(pie, side)}{corner_name(pie, side + 1)}{Fraction(along, places_per_side)}"
+  "{side_name(pie, side)}{Fraction(along, places_per_side)}"
 }
 
 fn cut_name(pie: Pie, cut: Cut) -> Text { "{mark_name(pie, cut.from)}-{mark_name(pie, cut.to)}" }

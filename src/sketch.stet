@@ -1,12 +1,11 @@
 // Draws cuts at random, and keeps the figures that would print well.
 import random { Rng }
 import ./figure { Cut, Figure, max_cuts }
-import ./geometry { Polygon }
+import ./legibility { crowded_side, has_short_edge, is_speck }
 import ./pie { Motion, Pie, places_per_side }
 import ./regions { SlicedPie }
 
 const max_regions = 21
-const max_parts_per_side = 4
 
 // The ways that one figure may divide its sides.
 const divisions: List<List<Int>> = [[2], [2], [3], [3], [4], [2, 3]]
@@ -45,17 +44,8 @@ fn random_motion(edit rng: Rng, pie: Pie) -> Motion {
 }
 
 fn is_legible(sliced: SlicedPie) -> Bool {
-  figure = sliced.figure
+  pie = sliced.figure.pie
   4 <= sliced.regions.size <= max_regions
-    and sliced.regions.all(region => not is_sliver(figure.pie, region))
-    and every side in 0..figure.pie.sides {
-      figure.spacing(side) * max_parts_per_side >= places_per_side
-    }
-}
-
-// A speck or a very short edge would look like cuts that meet at one point, and mislead the reader.
-fn is_sliver(pie: Pie, region: Polygon) -> Bool {
-  squared_side = pie.squared_length(pie.outline().edge(0))
-  region.area() < pie.area() / 150
-    or region.edges().any(edge => pie.squared_length(edge) < squared_side / 100)
+    and not sliced.regions.any(region => is_speck(pie, region) or has_short_edge(pie, region))
+    and crowded_side(sliced.figure) is none
 }

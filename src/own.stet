@@ -1,0 +1,84 @@
+// Makes the teacher's own figures into cards, or says why they can't be.
+import ./explanation { Explainer }
+import ./figure { Figure }
+import ./legibility
+import ./notation { Mistake }
+import ./numbering
+import ./puzzle { Puzzle }
+import ./regions { RegionSet, SlicedPie }
+
+// A line is right, but its explanation needs too many steps, or there's none.
+data Unexplained { needed: Int? }
+
+// The line is counted from 1, along with comments and blank lines.
+pub data Refusal { line: Int, reason: Text, is_wrong: Bool }
+
+pub data Refused { refusals: List<Refusal> }
+
+// Makes every figure of a file, or fails with every line that's refused.
+pub fn make_all(text: Str, max_steps: Int) -> List<Puzzle> {
+  var puzzles = List<Puzzle>(), refusals = List<Refusal>()
+  for index, line in text.lines() {
+    if line.is_blank() or line.trim_start().starts_with("#") { continue }
+    puzzles.push(make(line, max_steps) catch e {
+      refusals.push(match e {
+        Mistake { reason } => Refusal { line: index + 1, reason, is_wrong: true }
+        Unexplained { needed } => {
+          reason = if needed is some(steps) { "needs {steps} steps" } else { "no explanation" }
+          Refusal { line: index + 1, reason, is_wrong: false }
+        }
+      })
+
+      continue
+    })
+  }
+
+  if not refusals.is_empty() { fail Refused { refusals } }
+  puzzles
+}
+
+fn make(line: Str, max_steps: Int) -> Puzzle {
+  written = notation.read_line(line)
+  sliced = slice_legibly(written.figure)
+  shaded = shading_of(sliced, written.shade else [])
+
+  // A search with fewer steps could miss a plan that uses one bow tie twice.
+  found = Explainer(sliced, explanation.longest).explain(shaded)
+    else fail Unexplained { needed: none }
+  Puzzle.within(max_steps, sliced, shaded, found)
+    else fail Unexplained { needed: found.step_count() }
+}
+
+fn slice_legibly(figure: Figure) -> SlicedPie {
+  pie = figure.pie
+  if legibility.crowded_side(figure) is some(side) {
+    name = notation.side_name(pie, side)
+    fail Mistake { reason: "side {name} would need more than four equal parts" }
+  }
+
+  sliced = regions.slice(figure)
+    else fail Mistake { reason: "a crossing can't be worked out exactly" }
+  if sliced.regions.any(region => legibility.is_speck(pie, region)) {
+    fail Mistake { reason: "a region is under 1/150 of the pie" }
+  }
+
+  if sliced.regions.any(region => legibility.has_short_edge(pie, region)) {
+    fail Mistake { reason: "a region has an edge under a tenth of a side" }
+  }
+
+  sliced
+}
+
+fn shading_of(sliced: SlicedPie, numbers: [Int]) -> RegionSet {
+  order = numbering.order(sliced)
+  var shaded: RegionSet = 0
+  for number in numbers {
+    index = order.get(number - 1)
+      else fail Mistake { reason: "there's no region {number}, only 1 to {order.size}" }
+    shaded |= regions.only(index)
+  }
+
+  if shaded == 0 { fail Mistake { reason: "it shades nothing" } }
+  if shaded == sliced.everything() { fail Mistake { reason: "it shades everything" } }
+  shaded
+}
