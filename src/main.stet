@@ -1,29 +1,36 @@
 import cli
 import io
+import system
 import ./back
 import ./deck { Dealer }
 import ./explanation
 import ./front
 import ./key
+import ./own { Refusal }
 import ./pie { Pie }
+import ./puzzle { Puzzle }
 
 type Positive = Int where it >= 1, "has to be at least 1"
 type Shape = square | hexagon | both
 
 // Makes "What fraction is shaded?" cards as SVG files, and prints their answer key.
 data Options {
-  count: Positive = 6,   // how many cards to make
-  steps: Positive = 3,   // the most steps that an explanation may take
-  shape: Shape = :both,  // the shape of the pies
-  seed: Int?,            // makes the same cards again (a random one by default)
-  lines: Bool,           // give each card's figure in the key, as a line
-  out: cli.File?,        // the folder to save the cards in (cards by default)
+  count: Positive?,     // how many cards to make (6 by default)
+  steps: Positive = 3,  // the most steps that an explanation may take
+  shape: Shape?,        // the shape of the pies (both by default)
+  seed: Int?,           // makes the same cards again (a random one by default)
+  figures: cli.File?,   // makes your own figures, one a line, such as: square A-C B-CD1/2 shade 4
+  lines: Bool,          // gives each card's line in the key
+  out: cli.File?,       // the folder to save the cards in (cards by default)
 }
+  where figures is none or (count is none and shape is none and seed is none),
+    "--figures can't go with --count, --shape or --seed"
 
 Options is cli.Cli {
-  count as "-n --count", shape as "--shape", out as "-o --out FOLDER"
+  count as "-n --count", shape as "--shape", figures as "--figures FILE", out as "-o --out FOLDER"
 }
 
+type BadFile = unreadable(io.Error) | no_figures
 type RanOut { made: Int, pie: Pie }
 
 fn pie_for(shape: Shape, number: Int) -> Pie {
@@ -35,15 +42,24 @@ fn pie_for(shape: Shape, number: Int) -> Pie {
 }
 
 fn run(options: Options) {
-  // A run reads no old cards, and removes nothing.
-  claim never uses files except [io.make_folders, io.lock, io.save]
+  // A run reads nothing but the figures, and removes nothing.
+  claim never uses files except [io.read, io.make_folders, io.lock, io.save]
+  claim io.read.calls.size <= if options.figures is none { 0 } else { 1 }
+
+  // Every line is judged first, so that a refusal leaves nothing behind, not even a folder.
+  var mine: List<Puzzle>? = none
+  if options.figures is some(file) { mine = read_figures(file.path(), options.steps) }
 
   folder: Path = options.out?.path() else "cards"
   io.make_folders(folder)
 
   // Runs into one folder take turns, or a card could get a side from each.
   _lock = io.lock("{folder}/")
-  make_cards(options, folder)
+  if mine is some(puzzles) {
+    save_own(puzzles, folder, options.lines)
+  } else {
+    make_cards(options, folder)
+  }
 }
 
 fn make_cards(options: Options, folder: Path) uses Random, Console, files {
@@ -54,23 +70,57 @@ fn make_cards(options: Options, folder: Path) uses Random, Console, files {
 
   seed = options.seed else Random.below(1_000_000)
   steps = min(options.steps, explanation.longest)
+  count = options.count else 6
+  shape = options.shape else :both
   var dealer = Dealer(seed, steps)
   Console.print("Seed {seed}\n")
-  digits = max("{options.count}".size, 2)
-  for number in 1..=options.count {
-    pie = pie_for(options.shape, number)
+  for number in 1..=count {
+    pie = pie_for(shape, number)
     puzzle = dealer.deal(pie) else fail RanOut { made: number - 1, pie }
-    name = "card-{number.zero_pad(digits)}"
 
     // This has all that decides the card, so no other card has the same.
-    footer = "Card {number} · seed {seed} · steps {steps} · shape {options.shape}"
-
-    // Any old answer goes first, so that a run that's stopped can't leave it behind a new front.
-    io.save("{folder}/{name}-back.svg", back.unfinished(footer))
-    io.save("{folder}/{name}-front.svg", front.draw(puzzle, footer))
-    io.save("{folder}/{name}-back.svg", back.draw(puzzle, footer))
+    footer = "Card {number} · seed {seed} · steps {steps} · shape {shape}"
+    save_card(folder, padded(number, count), puzzle, footer)
     Console.print(key.entry(number, puzzle, has_line: options.lines))
   }
+}
+
+fn read_figures(path: Path, max_steps: Int) -> List<Puzzle> {
+  contents = io.read(path) catch e { fail BadFile.unreadable(e) }
+
+  // A stray byte makes just its own line wrong, and does no harm in a comment.
+  puzzles = own.make_all(contents.utf8_lossy(), max_steps)
+  if puzzles.is_empty() { fail BadFile.no_figures }
+  puzzles
+}
+
+fn save_own(puzzles: [Puzzle], folder: Path, has_lines: Bool) uses Console, files {
+  claim never uses files except [io.save]
+
+  for index, puzzle in puzzles {
+    number = index + 1
+    footer = "Card {number} · {own.code(puzzle.sliced.figure, puzzle.shaded)}"
+    save_card(folder, padded(number, puzzles.size), puzzle, footer)
+    Console.print(key.entry(number, puzzle, has_line: has_lines))
+  }
+}
+
+// All the file names of a run have as many digits, so that they sort in order.
+fn padded(number: Int, count: Int) -> Text { number.zero_pad(max("{count}".size, 2)) }
+
+fn save_card(folder: Path, digits: Str, puzzle: Puzzle, footer: Str) {
+  // Any old answer goes first, so that a run that's stopped can't leave it behind a new front.
+  io.save("{folder}/card-{digits}-back.svg", back.unfinished(footer))
+  io.save("{folder}/card-{digits}-front.svg", front.draw(puzzle, footer))
+  io.save("{folder}/card-{digits}-back.svg", back.draw(puzzle, footer))
+}
+
+fn report_refusals(refusals: [Refusal]) -> u8 {
+  for refusal in refusals {
+    Log.line("shaded: line {refusal.line}: {system.unquoted_line(refusal.reason)}")
+  }
+
+  if refusals.any(refusal => refusal.is_wrong) { 2 } else { 1 }
 }
 
 fn main() -> u8 {
@@ -80,6 +130,9 @@ fn main() -> u8 {
       RanOut { made, pie } => {
         io.report(1, "shaded: stopped after {made} cards, as no new {pie} puzzle turned up")
       }
+      own.Refused { refusals } => report_refusals(refusals)
+      BadFile(:unreadable(reason)) => io.report(2, "shaded: {reason}")
+      BadFile(:no_figures) => io.report(2, "shaded: the file has no figures")
       io.Error(reason) => io.report(3, "shaded: {reason}")
     }
   }

@@ -160,3 +160,128 @@ test "--lines gives each dealt card's line, and changes nothing else" with scena
     expect saved("plain", 2) == saved("cards", 2)
   })
 }
+
+fn run_figures(text: Str, options: Str = "") -> scenarios.CommandResult {
+  write_file("mine.txt", text)
+  run_command("--figures mine.txt {options}")
+}
+
+// A side of a card without its foot.
+fn above_foot(side: Str) -> Text { side.replace(foot_of(side), "") }
+
+test "the lines of dealt cards make those cards again, with no seed" with scenarios {
+  with_tool(() => {
+    expect run_command("--count 2 --seed 2027 -o dealt").exit_code == 0
+    ran = run_figures(
+      "square A-BC1/2 AB1/2-D B-CD1/2 C-DA1/2 shade 1 3 7 9\nhexagon AB2/3-D B-E shade 1\n",
+      "--lines",
+    )
+    expect ran.exit_code == 0 and ran.stdout == key_for_2027 and ran.stderr == ""
+    expect saved("cards", 2).map(side => above_foot(side))
+      == saved("dealt", 2).map(side => above_foot(side))
+    expect not saved("cards", 2).any(side => side.contains("seed"))
+  })
+}
+
+test "my own lines are given back in their standard form" with scenarios {
+  with_tool(() => {
+    text = "square D-B C-A DC1/2-BA1/2 BC1/2-DA1/2 AB1/2-BC1/2 BC1/2-CD1/2 CD1/2-DA1/2 AD1/2-AB1/2"
+      + " shade 7 1 4\nsquare CB3/4-A shade 2\n"
+    ran = run_figures(text, "--lines")
+    expect ran.exit_code == 0
+    expect ran.stdout == """
+      Card 1: 3/16 of the square is shaded.
+        Figure: square A-C AB1/2-BC1/2 AB1/2-CD1/2 AB1/2-DA1/2 B-D BC1/2-CD1/2 BC1/2-DA1/2 CD1/2-DA1/2 shade 1 4 7
+        1. Divide the square into 16 identical triangles.
+        2. Count them: 3 of the 16 are shaded.
+
+      Card 2: 1/8 of the square is shaded.
+        Figure: square A-BC1/4 shade 2
+        1. Start with a triangle with base 1 and height 1/4.
+           1/2 × 1 × 1/4 = 1/8
+
+
+      """
+  })
+}
+
+test "a refusal saves and prints nothing, and a wrong line outranks one that's unexplained"
+    with scenarios {
+  with_tool(() => {
+    good = "square A-C B-D shade 1\n"
+    sixths = "square AB1/2-C AB1/3-D shade 1\n"
+    long = "hexagon A-D B-DE1/2 C-F shade 2\n"
+    crowded = "shaded: line 3: side AB would need more than four equal parts\n"
+    too_long = "shaded: line 2: needs 4 steps\n"
+    for (text, exit_code, stderr) in [
+      (good + "# sixths\n" + sixths, 2, crowded),
+      (good + long, 1, too_long),
+      (good + long + sixths, 2, too_long + crowded),
+      ("", 2, "shaded: the file has no figures\n"),
+      ("# Monday\n\n", 2, "shaded: the file has no figures\n"),
+    ] {
+      expect run_figures(text) == scenarios.CommandResult { exit_code: u8(exit_code), stderr }
+      expect read_file("cards/card-01-back.svg") is none
+    }
+
+    expect run_figures(good + long, "--steps 4").exit_code == 0
+  })
+}
+
+test "--figures needs a file that can be read, and no options for dealing" with scenarios {
+  with_tool(() => {
+    missing = run_command("--figures mine.txt")
+    expect missing.exit_code == 2 and missing.stdout == "" and missing.stderr.contains("mine.txt")
+    for (name, value) in [("seed", "7"), ("count", "6"), ("shape", "both")] {
+      ran = run_figures("square A-C B-D shade 1\n", "--{name} {value}")
+      expect ran.exit_code == 2 and ran.stdout == "" and ran.stderr.contains(name)
+    }
+
+    expect read_file("cards/card-01-back.svg") is none
+  })
+}
+
+test "a byte-order mark is skipped, and a stray byte only matters in a figure" with scenarios {
+  with_tool(() => {
+    expect run_figures("\u{feff}square A-C shade 1\r\n").exit_code == 0
+    stray: List<u8> = [0xe9]
+    write_file("mine.txt", concat(["# caf", stray, "\nsquare A-C", stray, " shade 1\n"]))
+    ran = run_command("--figures mine.txt")
+    expect ran.exit_code == 2 and ran.stderr.starts_with("shaded: line 2: ")
+  })
+}
+
+test "my own cards have different feet, even if only one cut or region differs" with scenarios {
+  with_tool(() => {
+    lines = [
+      "square A-C shade 1",
+      "square A-C shade 2",
+      "square B-D shade 1",
+      "hexagon A-C shade 1",
+    ]
+    feet = lines.map(line => {
+      expect run_figures(line).exit_code == 0
+      expect foot_of(saved("cards", 1)[0]) == foot_of(saved("cards", 1)[1])
+      foot_of(saved("cards", 1)[0])
+    })
+
+    expect Set.of(feet).size == lines.size
+  })
+}
+
+test "however a run of my own figures is stopped, no front has another card's answer"
+    with scenarios {
+  with_tool(() => {
+    expect run_figures("square A-BC1/2 shade 1").exit_code == 0
+    write_file("other.txt", "square A-BC1/2 shade 2")
+    _ = simulate(() => run_command("--figures other.txt"))
+    expect is_safe_to_print()
+  })
+}
+
+test "a run of my own figures takes turns with one that deals" with scenarios {
+  with_tool(() => {
+    write_file("mine.txt", "square A-BC1/2 shade 1")
+    scenarios.check_concurrent("--figures mine.txt", "-n 1 --seed 5 --steps 1")
+  })
+}

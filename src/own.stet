@@ -7,6 +7,9 @@ import ./numbering
 import ./puzzle { Puzzle }
 import ./regions { RegionSet, SlicedPie }
 
+// Some editors start a file with this.
+const byte_order_mark = "\u{feff}"
+
 // A line is right, but its explanation needs too many steps, or there's none.
 data Unexplained { needed: Int? }
 
@@ -18,7 +21,7 @@ pub data Refused { refusals: List<Refusal> }
 // Makes every figure of a file, or fails with every line that's refused.
 pub fn make_all(text: Str, max_steps: Int) -> List<Puzzle> {
   var puzzles = List<Puzzle>(), refusals = List<Refusal>()
-  for index, line in text.lines() {
+  for index, line in text.trim_prefix(byte_order_mark).lines() {
     if line.is_blank() or line.trim_start().starts_with("#") { continue }
     puzzles.push(make(line, max_steps) catch e {
       refusals.push(match e {
@@ -81,4 +84,11 @@ fn shading_of(sliced: SlicedPie, numbers: [Int]) -> RegionSet {
   if shaded == 0 { fail Mistake { reason: "it shades nothing" } }
   if shaded == sliced.everything() { fail Mistake { reason: "it shades everything" } }
   shaded
+}
+
+// Stands for a figure at the foot of a page, where the longest lines wouldn't fit. It spells out
+// every cut and the shading, so no two cards have the same.
+pub fn code(figure: Figure, shaded: RegionSet) -> Text {
+  cuts = figure.cuts.map(cut => cut.from.hex(2) + cut.to.hex(2))
+  "{figure.pie.name} · code {cuts.join("")}-{shaded.hex(1)}"
 }
