@@ -76,6 +76,12 @@ pub fn Label.draw(self, class: Str) -> Html {
 
 pub fn group(class: Str, parts: [Html]) -> Html { "<g class=\"{class}\">\n{parts}</g>\n" }
 
+// Turns something about a spot, so that what was level runs along a heading.
+pub fn tilted(center: Spot, along: Spot, drawn: Html) -> Html {
+  degrees = number(along.y.atan2(along.x).to_degrees())
+  "<g transform=\"rotate({degrees} {number(center.x)} {number(center.y)})\">{drawn}</g>\n"
+}
+
 // A whole file: a framed card, with a line at its foot that pairs the front with the back.
 pub fn card(title: Str, footer: Str, parts: [Html]) -> Text {
   foot = text("quiet", Spot { x: page_width / 2.0, y: page_height - 34.0 }, 14.0, footer)
