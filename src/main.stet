@@ -6,9 +6,10 @@ import ./deck { Dealer }
 import ./explanation
 import ./front
 import ./key
-import ./own { Refusal }
+import ./own { Refusal, Sheet }
 import ./pie { Pie }
 import ./puzzle { Puzzle }
+import ./region_map
 
 type Positive = Int where it >= 1, "has to be at least 1"
 type Shape = square | hexagon | both
@@ -47,7 +48,7 @@ fn run(options: Options) {
   claim io.read.calls.size <= if options.figures is none { 0 } else { 1 }
 
   // Every line is judged first, so that a refusal leaves nothing behind, not even a folder.
-  var mine: List<Puzzle>? = none
+  var mine: List<Sheet>? = none
   if options.figures is some(file) { mine = read_figures(file.path(), options.steps) }
 
   folder: Path = options.out?.path() else "cards"
@@ -55,8 +56,8 @@ fn run(options: Options) {
 
   // Runs into one folder take turns, or a card could get a side from each.
   _lock = io.lock("{folder}/")
-  if mine is some(puzzles) {
-    save_own(puzzles, folder, options.lines)
+  if mine is some(sheets) {
+    save_own(sheets, folder, options.lines)
   } else {
     make_cards(options, folder)
   }
@@ -85,23 +86,33 @@ fn make_cards(options: Options, folder: Path) uses Random, Console, files {
   }
 }
 
-fn read_figures(path: Path, max_steps: Int) -> List<Puzzle> {
+fn read_figures(path: Path, max_steps: Int) -> List<Sheet> {
   contents = io.read(path) catch e { fail BadFile.unreadable(e) }
 
   // A stray byte makes just its own line wrong, and does no harm in a comment.
-  puzzles = own.make_all(contents.utf8_lossy(), max_steps)
-  if puzzles.is_empty() { fail BadFile.no_figures }
-  puzzles
+  sheets = own.make_all(contents.utf8_lossy(), max_steps)
+  if sheets.is_empty() { fail BadFile.no_figures }
+  sheets
 }
 
-fn save_own(puzzles: [Puzzle], folder: Path, has_lines: Bool) uses Console, files {
+fn save_own(sheets: [Sheet], folder: Path, has_lines: Bool) uses Console, files {
   claim never uses files except [io.save]
 
-  for index, puzzle in puzzles {
+  for index, sheet in sheets {
     number = index + 1
-    footer = "Card {number} · {own.code(puzzle.sliced.figure, puzzle.shaded)}"
-    save_card(folder, padded(number, puzzles.size), puzzle, footer)
-    Console.print(key.entry(number, puzzle, has_line: has_lines))
+    digits = padded(number, sheets.size)
+    match sheet {
+      :card(puzzle) => {
+        footer = "Card {number} · {own.code(puzzle.sliced.figure, puzzle.shaded)}"
+        save_card(folder, digits, puzzle, footer)
+        Console.print(key.entry(number, puzzle, has_line: has_lines))
+      }
+      :map(sliced, listings) => {
+        footer = "Map {number} · {own.code(sliced.figure, shaded: 0)}"
+        io.save("{folder}/map-{digits}.svg", region_map.draw(sliced, footer))
+        Console.print(key.map_entry(number, sliced.figure.pie, listings))
+      }
+    }
   }
 }
 

@@ -285,3 +285,71 @@ test "a run of my own figures takes turns with one that deals" with scenarios {
     scenarios.check_concurrent("--figures mine.txt", "-n 1 --seed 5 --steps 1")
   })
 }
+
+test "a figure with no shading is saved as a map, and numbered along with the cards"
+    with scenarios {
+  with_tool(() => {
+    ran = run_figures("""
+      # Monday
+      square A-BC1/2 B-CD1/2 C-DA1/2 D-AB1/2 shade 5
+
+      hexagon A-D B-DE1/2 C-F
+      square A-C B-CD1/2 shade 1 4
+      """)
+    expect ran.exit_code == 0
+    expect ran.stdout == """
+      Card 1: 1/5 of the square is shaded.
+        1. Divide the square into 20 identical triangles.
+        2. Count them: 4 of the 20 are shaded.
+           4/20 = 1/5
+
+      Map 2: the hexagon has 7 regions.
+        Region 1: 1/18, 2 steps
+        Region 2: 5/18, 4 steps
+        Region 3: 11/72, no explanation
+        Region 4: 1/72, no explanation
+        Region 5: 1/6, 1 step
+        Region 6: 1/8, no explanation
+        Region 7: 5/24, no explanation
+
+      Card 3: 5/12 of the square is shaded.
+        1. These two triangles are similar. Their bases are 2 to 1, so their heights are too.
+           height = 2/3
+        2. Start with a triangle with base 1 and height 2/3.
+           1/2 × 1 × 2/3 = 1/3
+        3. Add a triangle with base 1/2 and height 1/3.
+           1/2 × 1/2 × 1/3 = 1/12
+           1/3 + 1/12 = 5/12
+
+
+      """
+    expect ["card-01-front", "map-02", "card-02-front", "card-03-back"].map(
+      name => read_file("cards/{name}.svg") is not none
+    ) == [true, true, false, true]
+  })
+}
+
+test "a map is never refused for want of an explanation" with scenarios {
+  with_tool(() => {
+    ran = run_figures("square A-BC1/3 B-CD1/3 C-DA1/3 D-AB1/3\nsquare A-BC1/2\n", "--steps 1")
+    expect ran.exit_code == 0
+    expect ran.stdout == """
+      Map 1: the square has 9 regions.
+        Region 1: 1/60, no explanation
+        Region 2: 2/15, no explanation
+        Region 3: 1/60, no explanation
+        Region 4: 2/15, no explanation
+        Region 5: 2/5, no explanation
+        Region 6: 2/15, no explanation
+        Region 7: 1/60, no explanation
+        Region 8: 2/15, no explanation
+        Region 9: 1/60, no explanation
+
+      Map 2: the square has 2 regions.
+        Region 1: 3/4, 1 step
+        Region 2: 1/4, 1 step
+
+
+      """
+  })
+}

@@ -1,6 +1,7 @@
-// Makes the teacher's own figures into cards, or says why they can't be.
+// Makes the teacher's own figures into cards and maps, or says why they can't be.
 import ./explanation { Explainer }
 import ./figure { Figure }
+import ./fraction { Fraction }
 import ./legibility
 import ./notation { Mistake }
 import ./numbering
@@ -9,6 +10,12 @@ import ./regions { RegionSet, SlicedPie }
 
 // Some editors start a file with this.
 const byte_order_mark = "\u{feff}"
+
+// What a region comes to, and the pictures that its card needs, if it alone is shaded.
+pub data Listing { share: Fraction, steps: Int? }
+
+// A map's listings start with region 1.
+pub type Sheet = card(Puzzle) | map(SlicedPie, List<Listing>)
 
 // A line is right, but its explanation needs too many steps, or there's none.
 data Unexplained { needed: Int? }
@@ -19,11 +26,11 @@ pub data Refusal { line: Int, reason: Text, is_wrong: Bool }
 pub data Refused { refusals: List<Refusal> }
 
 // Makes every figure of a file, or fails with every line that's refused.
-pub fn make_all(text: Str, max_steps: Int) -> List<Puzzle> {
-  var puzzles = List<Puzzle>(), refusals = List<Refusal>()
+pub fn make_all(text: Str, max_steps: Int) -> List<Sheet> {
+  var sheets = List<Sheet>(), refusals = List<Refusal>()
   for index, line in text.trim_prefix(byte_order_mark).lines() {
     if line.is_blank() or line.trim_start().starts_with("#") { continue }
-    puzzles.push(make(line, max_steps) catch e {
+    sheets.push(make(line, max_steps) catch e {
       refusals.push(match e {
         Mistake { reason } => Refusal { line: index + 1, reason, is_wrong: true }
         Unexplained { needed } => {
@@ -37,19 +44,38 @@ pub fn make_all(text: Str, max_steps: Int) -> List<Puzzle> {
   }
 
   if not refusals.is_empty() { fail Refused { refusals } }
-  puzzles
+  sheets
 }
 
-fn make(line: Str, max_steps: Int) -> Puzzle {
+fn make(line: Str, max_steps: Int) -> Sheet {
   written = notation.read_line(line)
   sliced = slice_legibly(written.figure)
-  shaded = shading_of(sliced, written.shade else [])
+  numbers = written.shade else return :map(sliced, listings(sliced))
+  shaded = shading_of(sliced, numbers)
+  :card(explained(explainer_for(sliced), sliced, shaded, max_steps))
+}
 
-  // A search with fewer steps could miss a plan that uses one bow tie twice.
-  found = Explainer(sliced, explanation.longest).explain(shaded)
-    else fail Unexplained { needed: none }
+// A search with fewer steps could miss a plan that uses one bow tie twice.
+fn explainer_for(sliced: SlicedPie) -> Explainer { Explainer(sliced, explanation.longest) }
+
+fn explained(explainer: Explainer, sliced: SlicedPie, shaded: RegionSet, max_steps: Int) -> Puzzle {
+  found = explainer.explain(shaded) else fail Unexplained { needed: none }
   Puzzle.within(max_steps, sliced, shaded, found)
     else fail Unexplained { needed: found.step_count() }
+}
+
+// Each region's card is really made, so a map only promises explanations that have been checked.
+fn listings(sliced: SlicedPie) -> List<Listing> {
+  explainer = explainer_for(sliced)
+  numbering.order(sliced).map(index => {
+    alone = regions.only(index)
+    share = sliced.share(alone)
+    puzzle = explained(explainer, sliced, alone, explanation.longest) catch _ {
+      return Listing { share, steps: none }
+    }
+
+    Listing { share, steps: puzzle.explanation.step_count() }
+  })
 }
 
 fn slice_legibly(figure: Figure) -> SlicedPie {

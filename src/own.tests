@@ -28,6 +28,8 @@ expect is_wrong(
   "a region has an edge under a tenth of a side",
 )
 
+expect is_wrong("square A-BC1/4 B-CD1/4", "a crossing can't be worked out exactly")
+
 test "every refused line is given, by its place in the file" {
   text = "# Monday\r\n\r\nsquare A-B shade 1\nsquare A-C shade 1\n \t\n  # Tuesday\n"
     + "hexagon A-D B-DE1/2 C-F shade 2\nhexagon A-D B-DE1/2 C-F shade 3"
@@ -40,7 +42,7 @@ test "every refused line is given, by its place in the file" {
 
 test "a card is accepted by its pictures, even if it uses one bow tie twice" {
   line = "square A-C B-CD1/2 shade 1 4"
-  expect make(line, 3).explanation.step_count() == 3
+  expect make(line, 3) is :card(puzzle) and puzzle.explanation.step_count() == 3
   expect make(line, 2) fails Unexplained { needed: 3 }
 }
 
@@ -53,7 +55,7 @@ test "a dealt card's line makes that card again" {
   var dealer = Dealer(max_steps, max_steps)
   for pie in Pie.all[..] + Pie.all {
     dealt = dealer.deal(pie) else panic("the deck ran out")
-    expect make(notation.line_of(dealt), max_steps) == dealt
+    expect make(notation.line_of(dealt), max_steps) == :card(dealt)
   }
 }
 
@@ -64,6 +66,20 @@ test "corners and midpoints always cross exactly, as do a square's corners and t
   for index, cut in cuts {
     for other in cuts[..index] {
       expect regions.slice(Figure { pie, cuts: [cut, other] }) is not none
+    }
+  }
+}
+
+test "a map says what each region's own card would" {
+  cuts = each("hexagon A-D B-DE1/2 C-F", "square A-C B-CD1/2", "square A-BC1/2 AB1/2-D B-D")
+  :map(_, listed) = make(cuts, 1) else panic("not a map")
+  for index, listing in listed {
+    line = "{cuts} shade {index + 1}"
+    if listing.steps is some(steps) {
+      expect make(line, steps) is :card(puzzle) and puzzle.answer == listing.share
+      expect make(line, steps - 1) fails Unexplained { needed: some(_) }
+    } else {
+      expect make(line, 6) fails Unexplained { needed: none }
     }
   }
 }
