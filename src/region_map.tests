@@ -11,7 +11,7 @@ test "a map has the cuts, dots, ticks, letters and numbers, and no shading or sh
 
 test "a number with room to spare is level, in the middle of its region" {
   drawn = draw(samples.tilted_square(), "Map 1")
-  expect drawn.contains("x=\"370\" y=\"534.36\" font-size=\"26\">5<")
+  expect drawn.contains("x=\"370\" y=\"552.92\" font-size=\"22\">5<")
   expect not drawn.contains("rotate")
 }
 
@@ -21,5 +21,17 @@ test "a number is tilted to fit a thin, slanting region" {
     Spot { x: 190.0, y: 212.0 },
     Spot { x: 212.0, y: 212.0 },
   ]
-  expect number_in(sliver, "12").text().contains("rotate(45 ")
+  expect Room { corners: sliver, marks: [] }.draw("12").text().contains("rotate(45 ")
+}
+
+test "a number moves off a dot that's where it would go" {
+  corners: List<Spot> = [
+    Spot { x: 0.0, y: 0.0 },
+    Spot { x: 0.0, y: 30.0 },
+    Spot { x: 200.0, y: 30.0 },
+    Spot { x: 200.0, y: 0.0 },
+  ]
+  dot = Disc { center: Spot { x: 100.0, y: 28.0 }, radius: 7.0 }
+  fit = Room { corners, marks: [dot] }.best_fit("8", Spot { x: 1.0, y: 0.0 })
+  expect fit.size == largest_number and fit.center.distance(dot.center) > 7.0 + 0.36 * fit.size
 }

@@ -5,8 +5,11 @@ import ./geometry { Line, Point, Polygon, reach }
 import ./pie { Pie }
 import ./svg { Label, Spot }
 
-// The pie is centered in a box that's `height` tall. A hexagon is a little wider than that.
-pub data View { pie: Pie, center: Spot, height: F64 }
+// The pie is centered in a box that's `height` tall. A hexagon is a little wider than that. Its
+// dots and ticks grow with it, unless `mark_scale` holds them back.
+pub data View { pie: Pie, center: Spot, height: F64, mark_scale: F64 = 1.0 }
+
+pub data Disc { center: Spot, radius: F64 }
 
 pub fn View.spot(self, point: Point) -> Spot {
   cosine = F64(@pie.slant) / 2.0
@@ -53,15 +56,31 @@ pub fn View.figure(self, figure: Figure) -> Html {
   for cut in figure.cuts { parts.push(@line("cut", cut.line(@pie))) }
   for span in figure.spans() {
     from = @spot(span.line.from)
-    parts.push(svg.circle("mark", from, 1.2 + @height / 90.0))
+    parts.push(svg.circle("mark", from, @dot_radius()))
     parts.push(@ticks(from, @spot(span.line.to), span.ticks))
   }
 
   Html.join(parts)
 }
 
+// A disc around each dot and each tick that `figure` draws.
+pub fn View.mark_discs(self, figure: Figure) -> List<Disc> {
+  var discs = List<Disc>()
+  for span in figure.spans() {
+    from = @spot(span.line.from)
+    discs.push(Disc { center: from, radius: @dot_radius() })
+    for center in @tick_middles(from, @spot(span.line.to), span.ticks) {
+      discs.push(Disc { center, radius: @mark_reach() })
+    }
+  }
+
+  discs
+}
+
+fn View.dot_radius(self) -> F64 { 1.2 + @mark_scale * @height / 90.0 }
+
 // How far a tick reaches on each side of the rim, which is further than a dot does.
-fn View.mark_reach(self) -> F64 { 1.5 + @height / 60.0 }
+fn View.mark_reach(self) -> F64 { 1.5 + @mark_scale * @height / 60.0 }
 
 // Whether a label is wholly inside the rim or wholly outside it, and so hides no dot or tick.
 pub fn View.is_off_rim(self, label: Label) -> Bool {
@@ -75,16 +94,18 @@ pub fn View.is_off_rim(self, label: Label) -> Bool {
     or gaps.any(((outside, needed)) => outside > needed)
 }
 
-fn View.ticks(self, from: Spot, to: Spot, count: Int) -> Html {
-  along = from.heading(to)
-  half_tick = along.turned().times(@mark_reach())
-  ticks = List.filled_by(count, index => {
-    shift = (F64(index) - F64(count - 1) / 2.0) * (1.0 + @height / 80.0)
-    middle = from.midway_to(to).plus(along.times(shift))
-    svg.line("tick", middle.minus(half_tick), middle.plus(half_tick))
+fn View.tick_middles(self, from: Spot, to: Spot, count: Int) -> List<Spot> {
+  List.filled_by(count, index => {
+    shift = (F64(index) - F64(count - 1) / 2.0) * (1.0 + @mark_scale * @height / 80.0)
+    from.midway_to(to).plus(from.heading(to).times(shift))
   })
+}
 
-  Html.join(ticks)
+fn View.ticks(self, from: Spot, to: Spot, count: Int) -> Html {
+  half_tick = from.heading(to).turned().times(@mark_reach())
+  Html.join(@tick_middles(from, to, count).map(middle => {
+    svg.line("tick", middle.minus(half_tick), middle.plus(half_tick))
+  }))
 }
 
 test "both pies are drawn regular, with a level bottom side" {
