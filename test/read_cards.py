@@ -13,7 +13,7 @@ from exact import Pie, area, edges, is_inside, middle, turn
 from ink import check_ink
 from pictures import BLUR, NAMES, Picture, named, shapes, sums_of, words_of
 from pieces import check_pieces
-from taste import check_figure, check_shading, views
+from taste import check_dealt, check_figure, views
 
 
 def covers_share(picture, rings, share):
@@ -101,7 +101,8 @@ def check_counting(steps, pictures, pie, shaded):
         f"Divide the {NAMES[pie.sides]} into {whole} identical triangles.",
         f"Count them: {part} of the {whole} {'is' if part == 1 else 'are'} shaded.",
     ]
-    assert [sums_of(step) for step in steps] == [[], [f"{part}/{whole} = {pie.share(shaded)}"]]
+    lowered = [f"{part}/{whole} = {pie.share(shaded)}"] if math.gcd(part, whole) > 1 else []
+    assert [sums_of(step) for step in steps] == [[], lowered]
 
 
 def check_room(steps):
@@ -129,10 +130,11 @@ def check_writing(front, back, footer):
     assert texts(back)[-1] == footer
 
 
-def check_card(front_path, footer, max_steps, seen):
+def check_card(front_path, footer, max_steps):
+    """Returns the pie and the shaded regions that the front shows, and the card's entry in the key."""
     back = xml.parse(str(front_path).replace("front", "back")).getroot()
     top, bottom = (int(node.text) for node in named(named(back, "answer")[0], "term"))
-    assert math.gcd(top, bottom) == 1 and 0 < top < bottom <= 12
+    assert math.gcd(top, bottom) == 1 and 0 < top < bottom
     answer = Fraction(top, bottom)
 
     front = Picture(xml.parse(front_path).getroot())
@@ -143,9 +145,6 @@ def check_card(front_path, footer, max_steps, seen):
     shaded = front.regions(pie, "shaded")
     assert pie.share(shaded) == answer, "the answer isn't what's shaded"
     check_figure(front, pie)
-    check_shading(pie, shaded)
-    assert (pie.sides, tuple(pie.cuts)) not in seen, "an earlier card has these cuts"
-    seen.update((pie.sides, view) for view in views(pie))
 
     heading, *pictures = map(Picture, named(back, "small"))
     for picture in [heading, *pictures]:
@@ -166,9 +165,9 @@ def check_card(front_path, footer, max_steps, seen):
         check_pieces(back, steps, pictures, pie, shaded)
     if sums := named(steps[-1], "sum"):
         assert sides_of(sums[-1])[1] == answer, "the explanation ends somewhere else"
-    else:
+    elif not named(back, "tile"):
         assert answer == Fraction(1, 2) and named(steps[-1], "center")
-    return entry_for(answer, pie, steps)
+    return pie, shaded, entry_for(answer, pie, steps)
 
 
 def entry_for(answer, pie, steps):
@@ -181,23 +180,31 @@ def entry_for(answer, pie, steps):
     return entry
 
 
-keys = ""
-for max_steps in range(1, 7):
-    folder = Path(f"steps-{max_steps}")
-    options = ["-n", "60", "--seed", str(max_steps), "--steps", str(max_steps), "-o", folder]
-    key = subprocess.check_output([os.environ["PROGRAM"], *options], encoding="utf-8")
-    entries, seen = [], set()
-    for number, path in enumerate(sorted(folder.glob("*-front.svg")), 1):
-        print(path)
-        footer = f"Card {number} · seed {max_steps} · steps {max_steps} · shape both"
-        entry = check_card(path, footer, max_steps, seen)
-        entries.append(f"Card {number}: {entry}\n")
-    assert len(entries) == 60 and key == f"Seed {max_steps}\n\n" + "".join(entries)
-    keys += key
+def check_decks():
+    keys = ""
+    for max_steps in range(1, 7):
+        folder = Path(f"steps-{max_steps}")
+        options = ["-n", "60", "--seed", str(max_steps), "--steps", str(max_steps), "-o", folder]
+        key = subprocess.check_output([os.environ["PROGRAM"], *options], encoding="utf-8")
+        entries, seen = [], set()
+        for number, path in enumerate(sorted(folder.glob("*-front.svg")), 1):
+            print(path)
+            footer = f"Card {number} · seed {max_steps} · steps {max_steps} · shape both"
+            pie, shaded, entry = check_card(path, footer, max_steps)
+            check_dealt(pie, shaded)
+            assert (pie.sides, tuple(pie.cuts)) not in seen, "an earlier card has these cuts"
+            seen.update((pie.sides, view) for view in views(pie))
+            entries.append(f"Card {number}: {entry}\n")
+        assert len(entries) == 60 and key == f"Seed {max_steps}\n\n" + "".join(entries)
+        keys += key
 
-# A check shows nothing unless some card needs it.
-for phrase in [
-    "Count them", "similar", "half of the pie", "a strip", "strips, each", "triangles, each",
-    "From the whole", "Start with", "Take away", "Add ", "  6. ",
-]:
-    assert phrase in keys, f"no card says {phrase!r}"
+    # A check shows nothing unless some card needs it.
+    for phrase in [
+        "Count them", "similar", "half of the pie", "a strip", "strips, each", "triangles, each",
+        "From the whole", "Start with", "Take away", "Add ", "  6. ",
+    ]:
+        assert phrase in keys, f"no card says {phrase!r}"
+
+
+if __name__ == "__main__":
+    check_decks()

@@ -53,3 +53,16 @@ for side in front back; do
   done | sort -u | cut -d '|' -f 1 | uniq -d > shared-feet
   test ! -s shared-feet || { echo "different cards have the same foot"; exit 1; }
 done
+
+# A dealt card's line makes that card again, apart from its foot.
+for steps in 1 2 3 4 5 6; do
+  deal dealt -n 30 --seed 11 --steps "$steps" --lines
+  sed -n 's/^  Figure: //p' dealt/key > lines
+  deal mine --figures lines --steps "$steps" --lines
+  tail -n +3 dealt/key | cmp - mine/key
+  for file in dealt/*.svg; do
+    grep -v '>Card [0-9]* · ' "$file" > above-foot
+    grep -v '>Card [0-9]* · ' "mine/${file#dealt/}" | cmp - above-foot
+  done
+  rm -r dealt mine
+done

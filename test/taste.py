@@ -25,7 +25,7 @@ def views(pie):
 
 
 def check_figure(picture, pie):
-    assert 2 <= len(set(pie.cuts)) == len(pie.cuts) <= 8 and 4 <= len(pie.regions) <= 21
+    assert 1 <= len(set(pie.cuts)) == len(pie.cuts) <= 8
     ends = [end for cut in pie.cuts for end in cut]
     for side in range(pie.sides):
         needed = math.lcm(*(end.denominator for end in ends if int(end) == side))
@@ -38,7 +38,8 @@ def check_figure(picture, pie):
             assert math.dist(picture.spot(a), picture.spot(b)) > 0.0999 * side_length
 
 
-def check_shading(pie, shaded):
+def check_dealt(pie, shaded):
+    assert len(pie.cuts) >= 2 and 4 <= len(pie.regions) <= 21 and pie.share(shaded).denominator <= 12
     common = math.lcm(*(pie.share([index]).denominator for index in range(len(pie.regions))))
     assert 2 * pie.share(shaded).denominator <= common, "the answer is no surprise"
 
