@@ -22,10 +22,12 @@ pub fn Explanation.step_count(self) -> Int {
 pub type Explainer { triangles: List<Polygon>?, planner: Planner }
 
 pub fn Explainer.new(sliced: SlicedPie, max_steps: Int) -> Explainer {
-  Explainer {
-    triangles: if max_steps >= 2 { tiling.find(sliced) } else { none },
-    planner: Planner(sliced, min(max_steps, longest)),
-  }
+  triangles = if max_steps >= 2 { tiling.find(sliced) } else { none }
+
+  // Only a plan of one step beats counting. The figures that can be counted are often those with
+  // the most easy pieces, where a search for longer plans would take seconds.
+  useful_steps = if triangles is none { longest } else { 1 }
+  Explainer { triangles, planner: Planner(sliced, min(max_steps, useful_steps)) }
 }
 
 // Returns the shortest explanation that was found. In a tie, counting beats arithmetic.

@@ -66,3 +66,12 @@ for steps in 1 2 3 4 5 6; do
   done
   rm -r dealt mine
 done
+
+# The figures that took longest of those that a search found, and a long file.
+cat > lines <<'END'
+square A-C AB1/3-CD2/3 AB2/3-CD1/3 AB2/3-DA1/3 B-D BC1/3-CD2/3 BC1/3-DA2/3 BC2/3-DA1/3
+hexagon A-D AB1/3-DE1/3 AB2/3-DE2/3 B-E BC1/3-EF1/3 C-F CD1/3-FA1/3 CD2/3-FA2/3
+END
+yes 'square A-C B-CD1/2 shade 4' | head -n 998 >> lines
+deal long --figures lines
+test "$(ls long/map-????.svg long/card-????-*.svg | wc -l)" = $((2 + 2 * 998))
