@@ -47,7 +47,11 @@ fn run(options: Options) {
   claim never uses files except [io.read, io.make_folders, io.lock, io.save]
   claim io.read.calls.size <= if options.figures is none { 0 } else { 1 }
 
-  // Every line is judged first, so that a refusal leaves nothing behind, not even a folder.
+  // A file that's refused leaves nothing behind, not even a folder, and prints no key.
+  claim before io.make_folders(_) { options.figures is none or read_figures returned _ }
+  claim before io.save(_, _) { options.figures is none or read_figures returned _ }
+  claim before Console.print(_) { options.figures is none or read_figures returned _ }
+
   var mine: List<Sheet>? = none
   if options.figures is some(file) { mine = read_figures(file.path(), options.steps) }
 

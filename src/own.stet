@@ -48,6 +48,18 @@ pub fn make_all(text: Str, max_steps: Int) -> List<Sheet> {
 }
 
 fn make(line: Str, max_steps: Int) -> Sheet {
+  // A card has exactly the cuts and the shading that were read, and keeps within the steps.
+  claim if succeeds and result is :card(puzzle) {
+    puzzle.sliced.figure == notation.read_line(line).figure
+      and notation.read_line(line).shade is some(asked)
+      and shades_just(puzzle.sliced, puzzle.shaded, asked)
+      and puzzle.explanation.step_count() <= max_steps
+  }
+
+  claim if succeeds and result is :map(mapped, _) {
+    mapped.figure == notation.read_line(line).figure and notation.read_line(line).shade is none
+  }
+
   written = notation.read_line(line)
   sliced = slice_legibly(written.figure)
   numbers = written.shade else return :map(sliced, listings(sliced))
@@ -98,7 +110,17 @@ fn slice_legibly(figure: Figure) -> SlicedPie {
   sliced
 }
 
+// Each number is a region's, and a region is shaded just when its number is among them.
+spec fn shades_just(sliced: SlicedPie, shaded: RegionSet, numbers: [Int]) -> Bool {
+  every number in numbers { 1 <= number <= sliced.regions.size }
+    and every position, index in numbering.order(sliced) {
+      regions.is_in(shaded, index) == numbers.has(position + 1)
+    }
+}
+
 fn shading_of(sliced: SlicedPie, numbers: [Int]) -> RegionSet {
+  claim if succeeds { shades_just(sliced, result, numbers) }
+
   order = numbering.order(sliced)
   var shaded: RegionSet = 0
   for number in numbers {

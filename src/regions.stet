@@ -57,7 +57,9 @@ pub spec fn area_of(shapes: [Polygon], set: RegionSet) -> Int {
   area_of(shapes[..last], set) + if is_in(set, last) { enclosed(shapes[last].corners) } else { 0 }
 }
 
-spec fn is_in(set: RegionSet, index: Int) -> Bool { 0 <= index < 64 and ((set >> index) & 1) == 1 }
+pub spec fn is_in(set: RegionSet, index: Int) -> Bool {
+  0 <= index < 64 and ((set >> index) & 1) == 1
+}
 
 // Returns none if two cuts cross off the lattice, since those regions couldn't be given exactly.
 pub fn slice(figure: Figure) -> SlicedPie? {
