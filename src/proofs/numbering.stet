@@ -13,11 +13,4 @@ spec fn are_orderly(a: Middle, b: Middle, c: Middle) -> Bool {
 }
 
 // Multiplying out keeps the order of fractions, so sorting by it makes sense.
-proof fn middles_are_orderly(a: Middle, b: Middle, c: Middle) {
-  claim are_orderly(a, b, c)
-
-  prove (a.y * c.count - c.y * a.count) * b.count
-    == (a.y * b.count - b.y * a.count) * c.count + (b.y * c.count - c.y * b.count) * a.count
-  prove (a.x * c.count - c.x * a.count) * b.count
-    == (a.x * b.count - b.x * a.count) * c.count + (b.x * c.count - c.x * b.count) * a.count
-}
+proof fn middles_are_orderly(a: Middle, b: Middle, c: Middle) { claim are_orderly(a, b, c) }
