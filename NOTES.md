@@ -40,6 +40,7 @@
 - A larger `--count` keeps the first cards the same. From 100 cards or figures on, file names get
   more digits.
 - In my file, tabs count as spaces, a line may be indented, even before `#`, and capitals matter.
+- On a map, a number shrinks to fit its region, and in a thin one it may be tilted.
 - Every refused line is reported, wrong or unexplained, each with the first reason that's found.
 - A run removes nothing, so cards and maps from an earlier run stay in the folder. The foot of each
   side tells them apart. A dealt card's gives the seed, steps and shape that make it again, and my

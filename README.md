@@ -24,12 +24,51 @@ the seed and an answer key. To print a card, open its files in a browser.
 | `--steps N` | the most steps, or pictures, that an explanation may take | 3 |
 | `--shape NAME` | `square`, `hexagon`, or `both` in turn | `both` |
 | `--seed N` | with the same options, makes the same cards again | random |
+| `--figures FILE` | makes your own figures, and can't go with `--count`, `--shape` or `--seed` | |
+| `--lines` | gives each card's line in the key, to copy and change | |
 | `-o`, `--out FOLDER` | where to save them, replacing files of the same names | `cards` |
 
 It exits with 1 if it runs out of new puzzles, keeping those that it made, with 2 for a wrong
 option, and with 3 if it can't save. It runs out after a few hundred cards with `--steps 1`, but has
 thousands with the default. It also stops if the key's reader does, as with `| head`, and then the
 later cards aren't made.
+
+## Your own figures
+
+    tmp/main --figures mine.txt
+
+The file has one figure a line. Blank lines and those that start with `#` are skipped.
+
+    # A map, to see the regions' numbers, and then a card
+    square A-C B-CD1/2
+    square A-C B-CD1/2 shade 4
+
+A line has `square` or `hexagon`, one to eight cuts, and perhaps `shade` with region numbers. Corners
+are lettered counterclockwise from A, the left end of the bottom side. A cut joins two marks. A mark
+is a corner, or two neighboring corners and 1/2, 1/3, 2/3, 1/4 or 3/4: `AB1/3` is a third of the way
+from A to B, and so is `BA2/3`. Regions are numbered from 1 by the average of their corners, highest
+first and then leftmost.
+
+Figures are numbered from 1. One with `shade` becomes a card. One without is saved as a map, such as
+map-01.svg, with its corners lettered and its regions numbered. The key gives each region's share,
+and the steps that it would need if it alone were shaded. The search always goes to six steps, which
+takes a few seconds for the hardest figures, and a card is accepted if its pictures fit `--steps`.
+
+If any line is refused, nothing is saved or printed, and each such line is reported with its reason.
+It exits with 2 if the file can't be read or has no figures, or if a line is wrong:
+- It's malformed, repeats a cut or a region, or has a cut along the rim.
+- It shades nothing, everything, or a region that doesn't exist.
+- A side would need more than four equal parts, as it would for both a half and a third.
+- A region is under 1/150 of the pie, or has an edge under a tenth of a side.
+- A crossing can't be worked out exactly.
+
+Otherwise it exits with 1 if a card needs more steps, or has no explanation.
+
+**The limit on crossings.** Nothing is rounded, so every crossing has to fall on a fine grid. Its
+lines are parallel to the sides AB and BC, and divide a hexagon's side, or half of a square's, into
+10,810,800 parts, which is 16 × 27 × 25 × 7 × 11 × 13. So cuts that cross at seventeenths, nineteenths
+or twenty-thirds are refused, as in `square A-BC1/4 B-CD1/4`. Corners and midpoints alone always
+work, as do a square's corners and thirds.
 
 ## What's proved, checked and tested
 
@@ -43,14 +82,22 @@ later cards aren't made.
 - The lengths from each mark to the next go all round the rim, and each gets at least one tick. Two
   get the same number if they're equal, and only then.
 - An explanation is told in as many steps as were counted against the limit.
-- The code that makes the cards uses chance at most once, and never if a seed is given. It can't read
-  the clock or the environment. A run only uses files to make and lock its folder, and to save.
+- Every region has just one number, and none is higher than one with a smaller number, or level with
+  it and further left.
+- Your own card has exactly the cuts that were read from its line, shades just the regions whose
+  numbers were read, and keeps within `--steps`. Reading the line is only tested.
+- With `--figures`, no folder is made, nothing is saved and no key is printed unless the whole file
+  was accepted. Which files are accepted is only tested.
+- The code that deals the cards uses chance at most once, and never if a seed is given. It can't read
+  the clock or the environment. A run only uses files to read one if it has `--figures`, to make and
+  lock its folder, and to save.
 
 These proofs stop at the exact figure, before it's turned into SVG. They take as given the two
 outlines, the point that each place on the rim stands for, and the formula for a length, all in
 src/pie.stet. They don't say that a puzzle is found, or that the checks below never fail.
 
-**Checked on every card,** by code apart from the searches, which stops the program if it fails:
+**Checked on every card,** and on each explanation that a map counts, by code apart from the searches,
+which stops the program if it fails:
 - The explanation has no more steps than the limit.
 - Counted triangles are identical, fill the pie without overlap, and cross no cut.
 - Each base, height and end of an easy piece has the size that's stated, and can be read off the
@@ -58,13 +105,14 @@ src/pie.stet. They don't say that a puzzle is found, or that the checks below ne
 - Each easy piece has the area that its measures give, and is there to take away or free to add.
 - The explanation ends with the shaded regions and the answer.
 
-It's proved that no puzzle is dealt without these checks, and that fractions are added, subtracted
+It's proved that no puzzle is made without these checks, and that fractions are added, subtracted
 and multiplied exactly. That the checks refuse a false explanation is only tested, on examples.
 
 **Only tested:**
 - That puzzles are found, the options, and which figures, shadings and explanations are chosen.
 - That a seed gives the same key and the same files again, byte for byte, and that different cards
   have different lines at their foot.
+- That a card's line makes that card again, however its cuts are ordered or spelled.
 - That a kill, a power cut, a failing disk or a second run never leaves a front with another card's
   answer.
 - The drawing and the wording. test/read_cards.py reads 360 saved cards from their SVG alone, and
@@ -77,6 +125,9 @@ and multiplied exactly. That the checks refuse a false explanation is only teste
   - shading and lines have ink in the style sheet, and no shading is painted over a line
   - each step's picture stays in its panel and off the writing, and no label covers a dot, a tick or
     another label
+- Your own figures. test/read_own.py writes figures at random, and holds the refusals, the numbering
+  and the key to a plain model. It reads their cards in the same way, and checks that each number on
+  a map is inside its region, off the dots and ticks, and at least 2.4 mm in font size.
 
 No test renders a card, so the widths of text are estimates, for Helvetica or Arial.
 
@@ -84,5 +135,6 @@ No test renders a card, so the widths of text are estimates, for Helvetica or Ar
 
 In src/, a puzzle passes from `sketch` (cuts) through `regions` and `shading` to `tiling`, `pieces`
 and `plans` (the searches). `explanation` and `ruler` check it, `deck` picks it, `steps` words it,
-and `front` and `back` draw it. All geometry before the drawing is in whole numbers. The longer
-proofs are in src/proofs/.
+and `front` and `back` draw it. Your own figures come by `notation` (lines), `numbering` and `own`
+instead, and `region_map` draws their maps. All geometry before the drawing is in whole numbers. The
+longer proofs are in src/proofs/.
