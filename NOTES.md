@@ -1,8 +1,9 @@
 # Notes
 
 ## Open questions
-- `--lines` gives "the card's line under each card's heading". A map isn't called a card, so it gets
-  no line here. Should it, to copy and add `shade` to?
+- `--first` "only renumbers", but then one seed's seventh card, and its first card under `--first 7`,
+  would be different cards with the same foot, against rule 11. So a dealt card's foot ends with
+  `· first 7` when `--first` isn't 1. Is that all right?
 
 ## Rules that must always hold
 1. The answer on the back is exactly the share that's shaded on the front, in lowest terms.
@@ -18,6 +19,8 @@
 9. Any card's line, given back with the same `--steps`, makes that card again, apart from its foot.
 10. If any line of my file is refused, nothing is saved or printed. A crossing is never rounded.
 11. Different cards have different feet, and no front is left with another card's answer.
+12. A card or a map has the same number in the key, in its file names and at its foot.
+13. `--first` never changes which puzzles I get, their order, or their explanations.
 
 ## Other rules
 - Counting triangles takes two steps: divide, then count. So `--steps 1` only gives easy pieces. A
@@ -37,13 +40,15 @@
   the regions, shaded or not.
 - No two dealt cards of a run have the same cuts, even turned or flipped. Different seeds may share
   a card.
-- A larger `--count` keeps the first cards the same. From 100 cards or figures on, file names get
-  more digits.
+- A larger `--count` keeps the first cards the same.
+- A run's file names have as many digits as its last number, and at least two. If it runs out of
+  puzzles, that's the last number that I asked for.
+- `--lines` gives no line for a map, since I wrote that line myself.
 - In my file, tabs count as spaces, a line may be indented, even before `#`, and capitals matter.
 - On a map, a number shrinks to fit its region, and in a thin one it may be tilted.
 - Every refused line is reported, wrong or unexplained, each with the first reason that's found.
 - A run removes nothing, so cards and maps from an earlier run stay in the folder. The foot of each
-  side tells them apart. A dealt card's gives the seed, steps and shape that make it again, and my
-  own has a code for its cuts and shading.
+  side tells them apart. A dealt card's gives the seed, steps, shape and any `--first` above 1 that
+  make it again, and my own has a code for its cuts and shading.
 - A run that's stopped, or can't save, may leave one card whose back says that it wasn't finished.
   A second run into a folder waits for the first.
