@@ -21,12 +21,17 @@ the seed and an answer key. To print a card, open its files in a browser.
 | Option | Meaning | Default |
 |-|-|-|
 | `-n`, `--count N` | how many cards to make | 6 |
+| `--first N` | the number of the first card or map, from 1 to 9999 | 1 |
 | `--steps N` | the most steps, or pictures, that an explanation may take | 3 |
 | `--shape NAME` | `square`, `hexagon`, or `both` in turn | `both` |
 | `--seed N` | with the same options, makes the same cards again | random |
 | `--figures FILE` | makes your own figures, and can't go with `--count`, `--shape` or `--seed` | |
 | `--lines` | gives each card's line in the key, to copy and change | |
 | `-o`, `--out FOLDER` | where to save them, replacing files of the same names | `cards` |
+
+To number on from an earlier run, use `--first`. With `--count 2 --first 7`, the same two puzzles
+become cards 7 and 8, in card-07-front.svg and so on. Their feet end with `first 7`, since you need
+that as well as the seed to make them again. For new puzzles, use a new seed.
 
 It exits with 1 if it runs out of new puzzles, keeping those that it made, with 2 for a wrong
 option, and with 3 if it can't save. It runs out after a few hundred cards with `--steps 1`, but has
@@ -49,10 +54,11 @@ is a corner, or two neighboring corners and 1/2, 1/3, 2/3, 1/4 or 3/4: `AB1/3` i
 from A to B, and so is `BA2/3`. Regions are numbered from 1 by the average of their corners, highest
 first and then leftmost.
 
-Figures are numbered from 1. One with `shade` becomes a card. One without is saved as a map, such as
-map-01.svg, with its corners lettered and its regions numbered. The key gives each region's share,
-and the steps that it would need if it alone were shaded. The search always goes to six steps, which
-takes a few seconds for the hardest figures, and a card is accepted if its pictures fit `--steps`.
+Figures are numbered from `--first`. One with `shade` becomes a card. One without is saved as a map,
+such as map-01.svg, with its corners lettered and its regions numbered. The key gives each region's
+share, and the steps that it would need if it alone were shaded. The search always goes to six
+steps, which takes a few seconds for the hardest figures, and a card is accepted if its pictures fit
+`--steps`.
 
 If any line is refused, nothing is saved or printed, and each such line is reported with its reason.
 It exits with 2 if the file can't be read or has no figures, or if a line is wrong:

@@ -12,11 +12,13 @@ import ./puzzle { Puzzle }
 import ./region_map
 
 type Positive = Int where it >= 1, "has to be at least 1"
+type First = Int where 1 <= it <= 9999, "has to be from 1 to 9999"
 type Shape = square | hexagon | both
 
 // Makes "What fraction is shaded?" cards as SVG files, and prints their answer key.
 data Options {
   count: Positive?,     // how many cards to make (6 by default)
+  first: First = 1,     // the number of the first card
   steps: Positive = 3,  // the most steps that an explanation may take
   shape: Shape?,        // the shape of the pies (both by default)
   seed: Int?,           // makes the same cards again (a random one by default)
@@ -34,11 +36,12 @@ Options is cli.Cli {
 type BadFile = unreadable(io.Error) | no_figures
 type RanOut { made: Int, pie: Pie }
 
-fn pie_for(shape: Shape, number: Int) -> Pie {
+// `made` is how many cards the run has made so far.
+fn pie_for(shape: Shape, made: Int) -> Pie {
   match shape {
     :square => :square
     :hexagon => :hexagon
-    :both => if number % 2 == 1 { :square } else { :hexagon }
+    :both => if made % 2 == 0 { :square } else { :hexagon }
   }
 }
 
@@ -61,7 +64,7 @@ fn run(options: Options) {
   // Runs into one folder take turns, or a card could get a side from each.
   _lock = io.lock("{folder}/")
   if mine is some(sheets) {
-    save_own(sheets, folder, options.lines)
+    save_own(sheets, options.first, folder, options.lines)
   } else {
     make_cards(options, folder)
   }
@@ -79,13 +82,16 @@ fn make_cards(options: Options, folder: Path) uses Random, Console, files {
   shape = options.shape else :both
   var dealer = Dealer(seed, steps)
   Console.print("Seed {seed}\n")
-  for number in 1..=count {
-    pie = pie_for(shape, number)
-    puzzle = dealer.deal(pie) else fail RanOut { made: number - 1, pie }
+  for made in 0..count {
+    pie = pie_for(shape, made)
+    puzzle = dealer.deal(pie) else fail RanOut { made, pie }
+    number = options.first + made
 
-    // This has all that decides the card, so no other card has the same.
-    footer = "Card {number} · seed {seed} · steps {steps} · shape {shape}"
-    save_card(folder, padded(number, count), puzzle, footer)
+    // This has all that decides the card, so no other card has the same. The number only says which
+    // of the seed's cards it is if you know where the run began.
+    var footer = "Card {number} · seed {seed} · steps {steps} · shape {shape}"
+    if options.first != 1 { footer += " · first {options.first}" }
+    save_card(folder, padded(number, options.first, count), puzzle, footer)
     Console.print(key.entry(number, puzzle, has_line: options.lines))
   }
 }
@@ -99,12 +105,12 @@ fn read_figures(path: Path, max_steps: Int) -> List<Sheet> {
   sheets
 }
 
-fn save_own(sheets: [Sheet], folder: Path, has_lines: Bool) uses Console, files {
+fn save_own(sheets: [Sheet], first: First, folder: Path, has_lines: Bool) uses Console, files {
   claim never uses files except [io.save]
 
   for index, sheet in sheets {
-    number = index + 1
-    digits = padded(number, sheets.size)
+    number = first + index
+    digits = padded(number, first, sheets.size)
     match sheet {
       :card(puzzle) => {
         footer = "Card {number} · {own.code(puzzle.sliced.figure, puzzle.shaded)}"
@@ -121,7 +127,10 @@ fn save_own(sheets: [Sheet], folder: Path, has_lines: Bool) uses Console, files 
 }
 
 // All the file names of a run have as many digits, so that they sort in order.
-fn padded(number: Int, count: Int) -> Text { number.zero_pad(max("{count}".size, 2)) }
+fn padded(number: Int, first: First, count: Int) -> Text {
+  last = i128(first) + count - 1  // --count may be as large as an Int gets.
+  number.zero_pad(max("{last}".size, 2))
+}
 
 fn save_card(folder: Path, digits: Str, puzzle: Puzzle, footer: Str) {
   // Any old answer goes first, so that a run that's stopped can't leave it behind a new front.
