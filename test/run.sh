@@ -39,11 +39,44 @@ done
 head -n "$(wc -l < few/key)" hundred/key | cmp - few/key
 test "$(ls hundred/card-???-*.svg | wc -l)" = 200
 
+# Checks that the second folder is the first one renumbered, given --first, the digits in its file
+# names, and what its feet end with.
+check_renumbered() {
+  python3 - "$@" <<'END'
+import re, sys
+from pathlib import Path
+
+plain, moved, first, digits, ending = sys.argv[1:]
+shifted = lambda number: str(int(number) + int(first) - 1)
+expected = {}
+for path in Path(plain).iterdir():
+    text = path.read_text(encoding="utf-8")
+    text = re.sub(r"(?m)^(Card|Map) (\d+):", lambda m: f"{m[1]} {shifted(m[2])}:", text)
+    text = re.sub(r">(Card|Map) (\d+)( · .*)<", lambda m: f">{m[1]} {shifted(m[2])}{m[3]}{ending}<", text)
+    expected[re.sub(r"\d+", lambda m: shifted(m[0]).zfill(int(digits)), path.name)] = text
+assert {path.name: path.read_text(encoding="utf-8") for path in Path(moved).iterdir()} == expected
+END
+  rm -r "$2"
+}
+
+# --first changes the numbers in the key, the file names and the feet, and no puzzle.
+for shape in square hexagon both; do
+  deal "plain-$shape" -n 12 --seed 7 --shape "$shape" --lines
+  for pair in 2:2 88:2 89:3 989:4 9999:5; do
+    first=${pair%:*}
+    deal moved -n 12 --seed 7 --shape "$shape" --lines --first "$first"
+    check_renumbered "plain-$shape" moved "$first" "${pair#*:}" " · first $first"
+  done
+done
+
 # Whatever the options, two sides with the same line at their foot are of the same card.
 for seed in 7 8; do
   for steps in 1 2 3 4 5 6 7; do
     for shape in square hexagon both; do
-      deal "deck-$seed-$steps-$shape" -n 4 --seed "$seed" --steps "$steps" --shape "$shape"
+      for first in 1 2 3; do
+        deal "deck-$seed-$steps-$shape-$first" -n 4 --seed "$seed" --steps "$steps" \
+          --shape "$shape" --first "$first"
+      done
     done
   done
 done
@@ -75,3 +108,5 @@ END
 yes 'square A-C B-CD1/2 shade 4' | head -n 998 >> lines
 deal long --figures lines
 test "$(ls long/map-????.svg long/card-????-*.svg | wc -l)" = $((2 + 2 * 998))
+deal moved --figures lines --first 9999
+check_renumbered long moved 9999 5 ""
