@@ -94,6 +94,10 @@ work, as do a square's corners and thirds.
   numbers were read, and keeps within `--steps`. Reading the line is only tested.
 - With `--figures`, no folder is made, nothing is saved and no key is printed unless the whole file
   was accepted. Which files are accepted is only tested.
+- Cards and maps are handed to the key with numbers that count up by one from `--first`, and each
+  card was just handed over for saving with that same number, for its file names and its foot.
+  Writing the numbers out, and a map's file name and foot, are only tested.
+- `--first` doesn't change which shape is asked for at each turn.
 - The code that deals the cards uses chance at most once, and never if a seed is given. It can't read
   the clock or the environment. A run only uses files to read one if it has `--figures`, to make and
   lock its folder, and to save.
@@ -118,6 +122,7 @@ and multiplied exactly. That the checks refuse a false explanation is only teste
 - That puzzles are found, the options, and which figures, shadings and explanations are chosen.
 - That a seed gives the same key and the same files again, byte for byte, and that different cards
   have different lines at their foot.
+- That `--first` leaves the puzzles, their order and their explanations as they were.
 - That a card's line makes that card again, however its cuts are ordered or spelled.
 - That a kill, a power cut, a failing disk or a second run never leaves a front with another card's
   answer.

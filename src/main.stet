@@ -55,6 +55,9 @@ fn run(options: Options) {
   claim before io.save(_, _) { options.figures is none or read_figures returned _ }
   claim before Console.print(_) { options.figures is none or read_figures returned _ }
 
+  // My own figures are numbered from --first too.
+  claim before save_own(_, first, _, _) { first == options.first }
+
   var mine: List<Sheet>? = none
   if options.figures is some(file) { mine = read_figures(file.path(), options.steps) }
 
@@ -75,6 +78,16 @@ fn make_cards(options: Options, folder: Path) uses Random, Console, files {
   claim Random.below.calls.size <= if options.seed is none { 1 } else { 0 }
   claim never uses Random except [Random.below]
   claim never uses files except [io.save]
+
+  // Wherever the numbers start, the shapes take the same turns.
+  claim before Dealer.deal(_, pie) {
+    pie == pie_for(options.shape else :both, Dealer.deal.calls.size)
+  }
+
+  // The key counts up from --first, and each card was just saved under the same number.
+  claim before key.entry(number, puzzle, _) {
+    number == options.first + entries_in_key() and was_just_saved(number, puzzle)
+  }
 
   seed = options.seed else Random.below(1_000_000)
   steps = min(options.steps, explanation.longest)
@@ -105,8 +118,25 @@ fn read_figures(path: Path, max_steps: Int) -> List<Sheet> {
   sheets
 }
 
+spec fn entries_in_key() -> Int { key.entry.calls.size + key.map_entry.calls.size }
+
+spec fn was_just_saved(number: Int, puzzle: Puzzle) -> Bool {
+  last save_card(_, digits, saved, footer) returned _
+    and saved == puzzle
+    and last padded(number) returned name
+    and name == digits
+    and footer.starts_with("Card {number} · ")
+}
+
 fn save_own(sheets: [Sheet], first: First, folder: Path, has_lines: Bool) uses Console, files {
   claim never uses files except [io.save]
+
+  // Cards and maps count up together.
+  claim before key.entry(number, puzzle, _) {
+    number == first + entries_in_key() and was_just_saved(number, puzzle)
+  }
+
+  claim before key.map_entry(number, _, _) { number == first + entries_in_key() }
 
   for index, sheet in sheets {
     number = first + index
