@@ -78,45 +78,47 @@ work, as do a square's corners and thirds.
 
 ## What's proved, checked and tested
 
-**Proved,** for every puzzle that's made:
-- The regions are the ones that the cuts make. Each is convex, has some area, lies inside the pie
-  and has no cut through it. Any two are on opposite sides of some cut, so they don't overlap, and
-  their areas add up to exactly the pie's.
-- The answer is exactly the area of the shaded regions over the pie's, and is in lowest terms. The
-  shapes that are listed for a shading are all regions, and together have just that area.
-- Both ends of every cut are among the figure's marks.
-- The lengths from each mark to the next go all round the rim, and each gets at least one tick. Two
-  get the same number if they're equal, and only then.
-- An explanation is told in as many steps as were counted against the limit.
-- Every region has just one number, and none is higher than one with a smaller number, or level with
-  it and further left.
-- Your own card has exactly the cuts that were read from its line, shades just the regions whose
-  numbers were read, and keeps within `--steps`. Reading the line is only tested.
-- With `--figures`, no folder is made, nothing is saved and no key is printed unless the whole file
-  was accepted. Which files are accepted is only tested.
-- Cards and maps are handed to the key with numbers that count up by one from `--first`, and each
-  card was just handed over for saving with that same number, for its file names and its foot.
-  Writing the numbers out, and a map's file name and foot, are only tested.
-- `--first` doesn't change which shape is asked for at each turn.
-- The code that deals the cards uses chance at most once, and never if a seed is given. It can't read
-  the clock or the environment. A run only uses files to read one if it has `--figures`, to make and
-  lock its folder, and to save.
+**Proved** of every puzzle:
+- The regions are the ones that the cuts make. They don't overlap, and they fill the pie exactly.
+- The answer is exactly the shaded regions' share of the pie, in lowest terms. The shapes that are
+  sent to be drawn as shaded are regions, and have just that area in all.
+- Every cut runs from one mark to another.
+- Every length on the rim, from one mark to the next, gets at least one tick. Two lengths get the same
+  number of ticks if they're equal, and only then.
+- An explanation has just as many steps as were counted against `--steps`.
+- Every region has one number, in order of the average of its corners: highest first, then leftmost.
+- Your own card has exactly the cuts and shaded regions that were read from its line, and keeps
+  within the limit on steps.
 
-These proofs stop at the exact figure, before it's turned into SVG. They take as given the two
-outlines, the point that each place on the rim stands for, and the formula for a length, all in
-src/pie.stet. They don't say that a puzzle is found, or that the checks below never fail.
+**Proved** of every run:
+- With `--figures`, no folder is made and nothing is saved or printed in the key until the file has
+  been accepted. That one refused line refuses the whole file is only tested.
+- Cards and maps are numbered one after another from `--first`. A card is given the same number for
+  the key, its file names and its foot. That a map's file name and foot match the key is only tested.
+- `--first` doesn't change the order in which squares and hexagons are asked for.
+- Dealing can't read the clock or the environment. It takes at most one random number from the
+  computer, and none if you give `--seed`.
+- A run reads no file but one for `--figures`. Apart from that, it only makes and locks a folder, and
+  saves files.
 
-**Checked on every card,** and on each explanation that a map counts, by code apart from the searches,
-which stops the program if it fails:
+The proofs leave out what goes in and what comes out. Reading your options and lines and passing them
+on is only tested. So is everything that's drawn or written, including the numbers on a map and in
+file names. The proofs also take as given the two outlines, where each mark lies on them, and the
+formula for a length, all in src/pie.stet. They don't say that a puzzle is found, or how soon, or
+that its explanation is the shortest, or that the checks below never fail.
+
+**Checked on every card,** and on each explanation whose steps a map lists. If a check fails, no card
+is made with that explanation.
 - The explanation has no more steps than the limit.
 - Counted triangles are identical, fill the pie without overlap, and cross no cut.
-- Each base, height and end of an easy piece has the size that's stated, and can be read off the
-  marks or a bow tie. A bow tie's two triangles are similar.
+- Each base, height and end of an easy piece has the size that's stated. It can be read off the marks,
+  or off a bow tie, which is two similar triangles that stand tip to tip.
 - Each easy piece has the area that its measures give, and is there to take away or free to add.
 - The explanation ends with the shaded regions and the answer.
 
 It's proved that no puzzle is made without these checks, and that fractions are added, subtracted
-and multiplied exactly. That the checks refuse a false explanation is only tested, on examples.
+and multiplied exactly. That the checks catch a false explanation, and so stop the program, is only
+tested, on examples.
 
 **Only tested:**
 - That puzzles are found, the options, and which figures, shadings and explanations are chosen.
