@@ -60,3 +60,40 @@ card 3, or make this line:
   read them through a link, a pipe, and a pipe from the program itself.
 - Saved through links and to oddly named folders, and killed two runs into one folder 150 times. No
   front was left with another card's answer.
+
+## 2027-01-09, a second look, at a258890
+
+I found no new bug. The code hasn't changed, so the two above still stand.
+
+### For the owner to decide
+
+- **A figure that can be counted may get "no explanation".** `hexagon BC2/3-FA1/3 shade 2` is refused
+  even with `--steps 6`, though its one cut follows the plain grid of 54 triangles, and 16 are shaded.
+  Add a cut that doesn't touch the shading, as in `hexagon BC2/3-FA1/3 CD2/3-EF1/3 shade 3`, and the
+  program gives that very count. README.md doesn't promise that one is found, and it's rare: 20 of
+  24,543 figures that I knew could be counted had a region that was missed.
+- **Half of the ways to cut a hexagon once have no explanation,** 252 of 504, and none of a square's
+  192. `hexagon A-DE1/2 shade 1` is one, though it's just 1/6 + 1/6 if a line is drawn from A to E. An
+  easy piece never uses such a line, and README.md doesn't say so. Should it?
+- **A height can come from a bow tie that the card never shows.** On card 3 of `--seed 13 --steps 6`,
+  step 3 takes away a triangle with height 2/3, but step 1 compared a different pair of triangles. The
+  height is true, and NOTES.md allows this for the same two bases, but no word tells the class why it
+  carries over. Of seeds 1 to 100 with `--steps 6`, at least 5 have such a card.
+- **A second `--figures` drops the first without a word.** `--figures mon.txt --figures tue.txt` makes
+  only Tuesday's cards, and exits 0, even if there's no mon.txt. Should it make both, or exit 2?
+
+### What I tried
+
+- Held every figure of one cut, and of two cuts apart from turns, to the model in test/written.py. All
+  84,948 were refused or accepted as it says, and the 54,408 maps had its shares in its order.
+- Gave back the lines of 11,312 dealt cards, and compared both SVG files. Only the feet differed.
+- Built the program from before `--figures`, and compared 1,200 dealt cards and their keys byte for byte.
+- Measured the text of 10,257 pages with Chromium's fonts. None overlapped other text or left the frame.
+  Looked at 8 backs of 3 to 5 steps, and printed one to PDF: one page on A5, A4, letter and half letter.
+- Made maps of cuts along plain grids, and of counted cards with some cuts left out.
+- Dealt 16,743 cards with `--steps 6` and 3,380 squares with `--steps 2`, and ran out of one-step
+  hexagons at 432. No card took a second.
+- Gave a line cut short at every byte, a word processor's dashes and spaces, and two files joined. A
+  byte order mark in the middle gets its line refused, even a comment.
+- Moved the folder during a run, put a folder where a card goes, and limited the size of files. Each
+  exits 3 and says why. Ctrl-C stops the slow figure at once, and leaves nothing.
