@@ -1,9 +1,7 @@
 # Notes
 
 ## Open questions
-- `--first` "only renumbers", but then one seed's seventh card, and its first card under `--first 7`,
-  would be different cards with the same foot, against rule 11. So a dealt card's foot ends with
-  `· first 7` when `--first` isn't 1. Is that all right?
+None.
 
 ## Rules that must always hold
 1. The answer on the back is exactly the share that's shaded on the front, in lowest terms.
@@ -13,7 +11,9 @@
 5. Every card has an explanation, and it takes no more steps than I chose.
 6. The explanation is true: its triangles really are identical, its pieces really have the sizes
    that it gives, and it ends with just what's shaded.
-7. The same seed and options give me the same cards again.
+7. The same seed and options give me the same cards again. A later version of the program deals the
+   same figures and shadings, in the same order. On any card, dealt or mine, it changes the
+   explanation only to a shorter one.
 8. My own card has exactly the cuts and shading that I wrote. A region's number means the same on a
    map and on a card, however I order or spell the cuts.
 9. Any card's line, given back with the same `--steps`, makes that card again, apart from its foot.
@@ -48,7 +48,7 @@
 - On a map, a number shrinks to fit its region, and in a thin one it may be tilted.
 - Every refused line is reported, wrong or unexplained, each with the first reason that's found.
 - A run removes nothing, so cards and maps from an earlier run stay in the folder. The foot of each
-  side tells them apart. A dealt card's gives the seed, steps, shape and any `--first` above 1 that
-  make it again, and my own has a code for its cuts and shading.
+  side tells them apart. A dealt card's gives the seed, steps and shape that make it again, and ends
+  with `· first N` when `--first` isn't 1. My own has a code for its cuts and shading.
 - A run that's stopped, or can't save, may leave one card whose back says that it wasn't finished.
   A second run into a folder waits for the first.
