@@ -62,6 +62,30 @@ test "a wrong option is refused" with scenarios {
   })
 }
 
+test "an option that's given twice is refused by name" with scenarios {
+  (arguments, name) = each(
+    ("--figures mon.txt --figures tue.txt", "--figures"),
+    ("--figures missing.txt --figures tue.txt", "--figures"),
+    ("--seed 1 --seed 2", "--seed"),
+    ("--seed=1 --lines --seed 1", "--seed"),
+    ("-n 1 --count 2", "--count"),
+    ("--first 1 --first 2", "--first"),
+    ("--steps 2 --steps 3", "--steps"),
+    ("--shape square --shape both", "--shape"),
+    ("--lines --lines", "--lines"),
+    ("-o cards --out cards", "--out"),
+  )
+
+  with_tool(() => {
+    write_file("mon.txt", "square A-BC1/2 shade 2\n")
+    write_file("tue.txt", "square A-C shade 1\n")
+    ran = run_command(arguments)
+    expect ran.exit_code == 2 and ran.stdout == ""
+    expect ran.stderr.starts_with("shaded: {name} was given twice")
+    expect read_file("cards/card-01-back.svg") is none
+  })
+}
+
 test "the cards are saved in the folder that's named, or else in cards" with scenarios {
   with_tool(() => {
     expect run_command("-n 2 --seed 4").exit_code == 0
