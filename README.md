@@ -33,10 +33,10 @@ To number on from an earlier run, use `--first`. With `--count 2 --first 7`, the
 become cards 7 and 8, in card-07-front.svg and so on. Their feet end with `first 7`, since you need
 that as well as the seed to make them again. For new puzzles, use a new seed.
 
-It exits with 1 if it runs out of new puzzles, keeping those that it made, with 2 for a wrong
-option, and with 3 if it can't save. It runs out after a few hundred cards with `--steps 1`, but has
-thousands with the default. It also stops if the key's reader does, as with `| head`, and then the
-later cards aren't made.
+It exits with 1 if it runs out of new puzzles, keeping those that it made, with 2 for an option
+that's wrong or given twice, and with 3 if it can't save. It runs out after a few hundred cards with
+`--steps 1`, but has thousands with the default. It also stops if the key's reader does, as with
+`| head`, and then the later cards aren't made.
 
 ## Your own figures
 

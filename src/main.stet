@@ -177,8 +177,19 @@ fn report_refusals(refusals: [Refusal]) -> u8 {
   if refusals.any(refusal => refusal.is_wrong) { 2 } else { 1 }
 }
 
+fn read_options() -> Options {
+  options = cli.read<Options>("shaded", reject_repeats: true)
+
+  // That only covers the options that take a value.
+  if Env.args().count(argument => argument == "--lines") > 1 {
+    fail cli.invalid("shaded", "--lines was given twice")
+  }
+
+  options
+}
+
 fn main() -> u8 {
-  options = cli.read<Options>("shaded") catch e { return cli.report(e) }
+  options = read_options() catch e { return cli.report(e) }
   run(options) catch e {
     return match e {
       RanOut { made, pie } => {
