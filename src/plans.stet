@@ -23,14 +23,8 @@ pub fn Group.share(self, pie: Pie) -> Fraction {
 }
 
 // A bow tie's height has to be worked out first, which is a step of its own.
-fn Group.step_count(self) -> Int {
-  if @measure is :bow_tie(_, _) { 2 } else { 1 }
-}
-
-// Whether the group can be added to what's held, or else taken from it.
-fn Group.suits(self, held: RegionSet) -> Bool {
-  overlap = held & @regions
-  overlap == 0 or overlap == @regions
+fn steps_for(measure: Measure) -> Int {
+  if measure is :bow_tie(_, _) { 2 } else { 1 }
 }
 
 // Whether a move comes with a step that finds its height. That step gives the heights of both
@@ -89,10 +83,41 @@ fn groups_of(easy: [Piece]) -> List<Group> {
     groups.append(larger)
   }
 
-  groups.sort_by(group => (group.step_count(), group.pieces.size, group.measure is :strip(_, _)))
+  groups.sort_by(
+    group => (steps_for(group.measure), group.pieces.size, group.measure is :strip(_, _))
+  )
   var seen = Set<RegionSet>()
   groups.retain(group => seen.add(group.regions))
   groups
+}
+
+// Finds where one move can lead, if it adds pieces of one measure, or else if it takes them away.
+// Sixteen such pieces make 65,535 groups, which are too many to try from every set. So this goes a
+// piece at a time, and never goes on from the same set twice.
+type Sweep { steps: Int, pieces: List<RegionSet>, is_removal: Bool, seen: Set<RegionSet> = Set() }
+
+fn sweeps_of(easy: [Piece]) -> List<Sweep> {
+  var sweeps = List<Sweep>()
+  for measure, alike in easy.group_by(piece => piece.measure) {
+    sets = alike.map(piece => piece.regions)
+    for is_removal in [false, true] {
+      sweeps.push(Sweep { steps: steps_for(measure), pieces: sets, is_removal })
+    }
+  }
+
+  sweeps
+}
+
+// Adds to `found` the sets that a move leads to from `held`, unless an earlier call found them.
+fn Sweep.explore(edit self, held: RegionSet, edit found: List<RegionSet>) {
+  available = if @is_removal { held } else { ~held }
+  for index in 0..@pieces.size {
+    piece = @pieces[index]
+    if (piece & ~available) == 0 and @seen.add(held ^ piece) {
+      found.push(held ^ piece)
+      @explore(held ^ piece, edit found)
+    }
+  }
 }
 
 // The last move of a shortest plan for a set of regions. The two starting sets have none.
@@ -103,7 +128,10 @@ type Arrival = start | by_group(Size)
 pub type Planner { groups: List<Group>, arrivals: Map<RegionSet, Arrival> }
 
 pub fn Planner.new(sliced: SlicedPie, max_steps: Int) -> Planner {
-  groups = groups_of(pieces.find(sliced))
+  easy = pieces.find(sliced)
+  groups = groups_of(easy)
+  indexes = Map.of_pairs(List.filled_by(groups.size, index => (groups[index].regions, index)))
+  var sweeps = sweeps_of(easy)
 
   // Nothing comes first, so that an easy piece is taken directly and not as the whole less the
   // rest.
@@ -114,12 +142,18 @@ pub fn Planner.new(sliced: SlicedPie, max_steps: Int) -> Planner {
     var reached = List<RegionSet>()
     for last_steps in 1..=min(steps, 2) {
       for held in reached_in[steps - last_steps] {
-        for index, group in groups {
-          next = held ^ group.regions
-          if group.step_count() == last_steps and group.suits(held) and not arrivals.has(next) {
-            arrivals[next] = :by_group(index)
-            reached.push(next)
-          }
+        var found = List<RegionSet>()
+        for edit sweep in sweeps {
+          if sweep.steps == last_steps { sweep.explore(held, edit found) }
+        }
+
+        // The order of the groups decides between plans that are as short as each other.
+        found.retain(next => not arrivals.has(next))
+        found.sort_by_int(next => indexes[held ^ next])
+        found.dedup()
+        for next in found {
+          arrivals[next] = :by_group(indexes[held ^ next])
+          reached.push(next)
         }
       }
     }

@@ -54,3 +54,35 @@ test "a plan ends with its regions and their true share, in the steps allowed" (
     expect outcome(sliced, plan) == Tally { regions: wanted, share: sliced.share(wanted) }
   }
 }
+
+// Tries every group from every set. Printed cards have the plans that this chooses.
+fn plain_arrivals(sliced: SlicedPie, max_steps: Int) -> Map<RegionSet, Arrival> {
+  groups = groups_of(pieces.find(sliced))
+  var arrivals = Map.of_pairs([(u64(0), Arrival.start), (sliced.everything(), Arrival.start)])
+  var reached_in: List<List<RegionSet>> = [arrivals.keys()]
+  for steps in 1..=max_steps {
+    var reached = List<RegionSet>()
+    for last_steps in 1..=min(steps, 2) {
+      for held in reached_in[steps - last_steps] {
+        for index, group in groups {
+          if (group.measure is :bow_tie(_, _)) != (last_steps == 2) { continue }
+          overlap = held & group.regions
+          next = held ^ group.regions
+          if (overlap == 0 or overlap == group.regions) and not arrivals.has(next) {
+            arrivals[next] = :by_group(index)
+            reached.push(next)
+          }
+        }
+      }
+    }
+
+    reached_in.push(reached)
+  }
+
+  arrivals
+}
+
+test "going a piece at a time gives the same plans as trying every group" (pie: Pie, seed: Int) {
+  sliced = samples.tangled(pie, seed)
+  expect Planner(sliced, 6).arrivals == plain_arrivals(sliced, 6)
+}

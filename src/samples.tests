@@ -1,4 +1,5 @@
 // Figures for the other tests to share. The named ones are classics, with well-known answers.
+import random
 import ./explanation { Explainer }
 import ./figure { Cut, Figure }
 import ./geometry
@@ -45,6 +46,26 @@ pub fn arbitrary(pie: Pie, ends: [(u8, u8)]) -> SlicedPie? {
   })
 
   regions.slice(Figure { pie, cuts: Set.of(cuts.first_items(5)).keys() })
+}
+
+// Makes up to five cuts, all on halves or all on thirds, and mostly to the opposite side. So there
+// are many bow ties, and many pieces with the same measures.
+pub fn tangled(pie: Pie, seed: Int) -> SlicedPie {
+  var rng = random.new(seed)
+  parts = rng.between(2, 3)
+  spacing = 12 / parts
+  loop {
+    var cuts = Set<Cut>()
+    for _ in 0..5 {
+      side = rng.below(pie.sides)
+      other = if rng.below(4) == 0 { rng.below(pie.sides) } else { side + pie.sides / 2 }
+      from = pie.wrap(12 * side + spacing * rng.between(0, parts))
+      to = pie.wrap(12 * other + spacing * rng.between(0, parts))
+      if Cut.joining(pie, from, to) is some(cut) { cuts.add(cut) }
+    }
+
+    if regions.slice(Figure { pie, cuts: cuts.keys().sorted() }) is some(made) { return made }
+  }
 }
 
 pub fn puzzle_of(pie: SlicedPie, shaded: RegionSet) -> Puzzle {
