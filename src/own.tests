@@ -83,3 +83,11 @@ test "a map says what each region's own card would" {
     }
   }
 }
+
+test "a height that's used twice is only counted once" {
+  (line, steps) =
+    each(("square A-BC1/2 A-CD1/2 B-D shade 1 3 4", 3), ("square A-CD1/2 AB1/2-C B-D shade 2 3", 5))
+
+  expect refusals_of(line, steps - 1).map(refusal => refusal.reason) == ["needs {steps} steps"]
+  expect make(line, steps) is :card(puzzle) and puzzle.explanation.step_count() == steps
+}
