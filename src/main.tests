@@ -547,3 +547,46 @@ test "with --first, a refusal still gives the line of my file" with scenarios {
     expect read_file("cards/card-40-back.svg") is none
   })
 }
+
+const four_triangles = """
+    1. These two triangles are similar. Their bases are 1 to 1, so their heights are too.
+       height = 1/2
+    2. From the whole, take away 4 triangles, each with base 1/2 and height 1/2.
+       4 × 1/2 × 1/2 × 1/2 = 1/2
+       1 − 1/2 = 1/2
+
+  """
+
+test "triangles with the same base and height go together, however each height is known"
+    with scenarios {
+  with_tool(() => {
+    ran = run_figures(
+      "square AB1/2-BC1/2 AB1/2-DA1/2 BC1/2-D C-DA1/2 shade 1 4\nsquare A-CD1/2 AB1/2-BC1/2 AB1/2-D\n",
+      "--steps 2",
+    )
+    expect ran.exit_code == 0
+    expect ran.stdout == """
+      Card 1: 1/2 of the square is shaded.
+      {four_triangles}
+      Map 2: the square has 5 regions.
+        Region 1: 1/8, 2 steps
+        Region 2: 1/2, 3 steps
+        Region 3: 1/8, 3 steps
+        Region 4: 1/8, 2 steps
+        Region 5: 1/8, 1 step
+
+
+      """
+  })
+}
+
+test "a dealt card's triangles go together too, and it's still the same puzzle" with scenarios {
+  with_tool(() => {
+    expect run_command("--seed 113 -n 3 --lines").stdout.ends_with("""
+      Card 3: 1/2 of the square is shaded.
+        Figure: square A-CD1/2 AB1/2-BC1/2 AB1/2-D BC1/2-CD1/2 shade 3 4
+      {four_triangles}
+
+      """)
+  })
+}
