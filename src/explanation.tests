@@ -1,5 +1,6 @@
-import ./pieces
+import ./pieces { Piece }
 import ./samples
+import ./pie { Pie }
 
 fn explained(sliced: SlicedPie, shaded: RegionSet, max_steps: Int) -> Explanation {
   Explainer(sliced, max_steps).explain(shaded) else panic("no explanation")
@@ -97,4 +98,76 @@ test "the shortest explanation is given, and counting wins a tie" {
   shaded = regions.only(band else panic("no band"))
   expect Planner(sliced, 6).plan_for(shaded)?.step_count() == 2
   expect explained(sliced, shaded, 6) is :by_triangles(_)
+}
+
+// How a piece is described on a card.
+fn in_words(piece: Piece) -> Text {
+  match piece.measure {
+    :half => "half"
+    :triangle(base, height) => "triangle {base} {height}"
+    :bow_tie(base, twin_base) => "triangle {base} {pieces.bow_tie_height(base, twin_base)}"
+    :strip(base, top) => "strip {base} {top}"
+  }
+}
+
+// The two bases that have to be compared before a piece can be used, in either order.
+fn bases_of(piece: Piece) -> Text? {
+  :bow_tie(base, twin_base) = piece.measure else return none
+  min("{base} {twin_base}", "{twin_base} {base}")
+}
+
+// Where a class has got to: the regions that it holds, and the bases that it has compared.
+data Progress { held: RegionSet, compared: List<Text> }
+
+// A step compares two bases, or else adds or takes away any pieces that are described alike.
+fn next_steps(easy: [Piece], now: Progress) -> List<Progress> {
+  var next = List<Progress>(), ready = Map<Text, List<RegionSet>>()
+  for piece in easy {
+    if bases_of(piece) is some(bases) and not now.compared.has(bases) {
+      next.push(Progress { held: now.held, compared: (now.compared + [bases]).sorted() })
+    } else {
+      ready.get_or_insert(in_words(piece), []).push(piece.regions)
+    }
+  }
+
+  for _, alike in ready {
+    var added: List<RegionSet> = [now.held], removed: List<RegionSet> = [now.held]
+    for piece in alike {
+      added.append(added.filter(held => (held & piece) == 0).map(held => held | piece))
+      removed.append(removed.filter(held => (held & piece) == piece).map(held => held ^ piece))
+    }
+
+    for held in added + removed { next.push(Progress { held, compared: now.compared }) }
+  }
+
+  next
+}
+
+// The fewest steps to each set that easy pieces reach in six, by trying every step in turn.
+fn fewest_steps(sliced: SlicedPie) -> Map<RegionSet, Int> {
+  easy = pieces.find(sliced)
+  var fewest = Map<RegionSet, Int>(), seen = Set<Progress>()
+  var latest = [0, sliced.everything()].map(held => Progress { held, compared: [] })
+  for steps in 1..=6 {
+    latest = latest.flat_map(now => next_steps(easy, now)).filter(next => seen.add(next))
+    for now in latest { _ = fewest.get_or_insert(now.held, steps) }
+  }
+
+  fewest
+}
+
+test "every shading gets the fewest steps that there are, up to six" (pie: Pie, seed: Int) {
+  sliced = samples.tangled(pie, 4, seed)
+  fewest = fewest_steps(sliced)
+  can_count = tiling.find(sliced) is not none
+  explainer = Explainer(sliced, 6)
+  for shaded in 1..sliced.everything() {
+    found = explainer.explain(shaded)
+    is_counted = can_count and fewest.get(shaded) != 1
+    expect found?.step_count() == if is_counted { 2 } else { fewest.get(shaded) }
+    if found is some(explanation) {
+      expect (explanation is :by_triangles(_)) == is_counted
+      expect explanation.shows(sliced, shaded, sliced.share(shaded))
+    }
+  }
 }

@@ -83,6 +83,6 @@ fn plain_arrivals(sliced: SlicedPie, max_steps: Int) -> Map<RegionSet, Arrival> 
 }
 
 test "going a piece at a time gives the same plans as trying every group" (pie: Pie, seed: Int) {
-  sliced = samples.tangled(pie, seed)
+  sliced = samples.tangled(pie, 5, seed)
   expect Planner(sliced, 6).arrivals == plain_arrivals(sliced, 6)
 }

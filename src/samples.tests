@@ -48,15 +48,15 @@ pub fn arbitrary(pie: Pie, ends: [(u8, u8)]) -> SlicedPie? {
   regions.slice(Figure { pie, cuts: Set.of(cuts.first_items(5)).keys() })
 }
 
-// Makes up to five cuts, all on halves or all on thirds, and mostly to the opposite side. So there
-// are many bow ties, and many pieces with the same measures.
-pub fn tangled(pie: Pie, seed: Int) -> SlicedPie {
+// Makes up to `count` cuts, all on halves or all on thirds, and mostly to the opposite side. So
+// there are many bow ties, and many pieces with the same measures.
+pub fn tangled(pie: Pie, count: Int, seed: Int) -> SlicedPie {
   var rng = random.new(seed)
   parts = rng.between(2, 3)
   spacing = 12 / parts
   loop {
     var cuts = Set<Cut>()
-    for _ in 0..5 {
+    for _ in 0..count {
       side = rng.below(pie.sides)
       other = if rng.below(4) == 0 { rng.below(pie.sides) } else { side + pie.sides / 2 }
       from = pie.wrap(12 * side + spacing * rng.between(0, parts))
