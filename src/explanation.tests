@@ -87,6 +87,28 @@ test "the check refuses a piece that has its measures, but isn't cut out" {
   expect not is_fair(Move { group, is_removal: false }, 0, uncut)
 }
 
+test "the check lets a marked triangle join a bow tie, but only after its height is found" {
+  sliced = samples.sliced(:square, [(6, 18), (6, 42), (18, 36), (24, 42)])
+  half = Fraction(1, 2)
+  easy = pieces.find(sliced)
+  tied = easy.first_where(piece => piece.measure == :bow_tie(half, half)) else panic("no bow tie")
+  marked =
+    easy.first_where(piece => piece.measure == :triangle(half, half)) else panic("no triangle")
+  group = plans.Group {
+    measure: tied.measure,
+    pieces: [tied, marked],
+    regions: tied.regions | marked.regions,
+  }
+
+  expect is_fair(Move { group, is_removal: false }, 0, sliced)
+  wrong = each(
+    plans.Group { ..group, pieces: [marked, tied] },
+    plans.Group { ..group, pieces: [marked, tied], measure: marked.measure },
+  )
+
+  expect not is_fair(Move { group: wrong, is_removal: false }, 0, sliced)
+}
+
 test "the shortest explanation is given, and counting wins a tie" {
   diamond = samples.sliced(:square, [(6, 18), (18, 30), (30, 42), (42, 6)])
   expect tiling.find(diamond) is not none

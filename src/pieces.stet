@@ -29,6 +29,12 @@ pub fn bow_tie_height(base: Fraction, twin_base: Fraction) -> Fraction {
   base.times(Fraction(both.denominator, both.numerator))
 }
 
+// A piece's measures once its height has been found, however that was done.
+pub fn Measure.with_height(self) -> Measure {
+  :bow_tie(base, twin_base) = self else return self
+  :triangle(base, bow_tie_height(base, twin_base))
+}
+
 // The share as a student would work it out, from the measures alone and not from the shape.
 pub fn Measure.share(self, pie: Pie) -> Fraction {
   match self {
