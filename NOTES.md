@@ -8,7 +8,8 @@ None.
 2. The regions are the ones that the cuts make. They don't overlap, and add up to one whole pie.
 3. Every cut runs between two printed marks, so I never have to measure.
 4. Two lengths on the rim have the same ticks if they're equal, and only then.
-5. Every card has an explanation, and it takes no more steps than I chose.
+5. Every card has an explanation, and it takes no more steps than I chose, nor than its easy pieces
+   need. My own card isn't refused if they can explain it within my `--steps` and within six.
 6. The explanation is true: its triangles really are identical, its pieces really have the sizes
    that it gives, and it ends with just what's shaded.
 7. The same seed and options give me the same cards again. A later version of the program deals the
@@ -25,11 +26,13 @@ None.
 ## Other rules
 - Counting triangles takes two steps: divide, then count. So `--steps 1` only gives easy pieces. A
   count that's already in lowest terms gets no sum.
-- Pieces with the same measures are taken away or added together, in one step. Finding a height
-  from similar triangles is one more, and isn't repeated on a card for the same two bases. The
-  search counts it each time, though, so dealing may miss such a puzzle where it would fit.
-- The search stops at six steps, which is what a back holds, so a larger `--steps` acts as 6. For my
-  own figures it always goes that far, and `--steps` only limits the pictures on a card.
+- Pieces with the same measures are taken away or added together, in one step. So are triangles with
+  the same base and height, however each one's height is known. Finding a height from similar
+  triangles is one more step, and isn't repeated on a card for the same two bases.
+- The search stops at six steps, which is what a back holds, so a larger `--steps` acts as 6. For a
+  card or a map it always goes that far, and `--steps` only limits the pictures on a card.
+- Dealing picks its puzzles by a quicker search, so it may pass over one that would fit. The card
+  that it picks still gets the fewest steps.
 - A card gives the shortest explanation that was found, and counting wins a tie. Nobody is asked to
   count more than 54 triangles.
 - Only lengths on the rim get ticks. Each side has at most four equal parts, and no more than its

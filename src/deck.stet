@@ -1,6 +1,6 @@
 // Deals puzzles one at a time, each the best of a handful, and never the same cuts twice.
 import random { Rng }
-import ./explanation { Explainer, Explanation }
+import ./explanation { Drafter, Explanation }
 import ./figure { Cut }
 import ./fraction { Fraction }
 import ./pie { Pie }
@@ -25,7 +25,7 @@ pub type Dealer {
   rng: Rng,
   pub readonly max_steps: Int,
   used: Set<(Pie, List<Cut>)> = Set(),
-  recent: Deque<Puzzle> = Deque(),
+  recent: Deque<Entry> = Deque(),
 }
 
 pub fn Dealer.new(seed: Int, max_steps: Int) -> Dealer {
@@ -38,15 +38,23 @@ pub fn Dealer.deal(edit self, pie: Pie) -> Puzzle? {
   claim if result is some(dealt) { dealt.explanation.step_count() <= @max_steps }
 
   best = try @gather(pie).max_by(entry => entry.score)
-  dealt = Puzzle.within(@max_steps, best.sliced, best.shaded, best.explanation)
+  shortest = explanation.shortened(best.sliced, best.shaded, best.draft)
+  dealt = Puzzle.within(@max_steps, best.sliced, best.shaded, shortest)
     else panic("the searches keep within the steps")
   @used.add((pie, dealt.sliced.figure.standard_cuts()))
-  @recent.push_back(dealt)
+  @recent.push_back(best)
   if @recent.size > memory { _ = @recent.pop_front() }
   dealt
 }
 
-data Entry { sliced: SlicedPie, shaded: RegionSet, explanation: Explanation, score: Int }
+// Every choice goes by the draft, and never by the explanation that a card ends up with.
+data Entry {
+  sliced: SlicedPie,
+  shaded: RegionSet,
+  answer: Fraction,
+  draft: Explanation,
+  score: Int,
+}
 
 fn Dealer.gather(edit self, pie: Pie) -> List<Entry> {
   var entries = List<Entry>()
@@ -63,14 +71,14 @@ fn Dealer.gather(edit self, pie: Pie) -> List<Entry> {
 fn Dealer.best_shading(edit self, sliced: SlicedPie) -> Entry? {
   shadings = shading.candidates(sliced)
   if shadings.is_empty() { return none }
-  explainer = Explainer(sliced, @max_steps)
+  drafter = Drafter(sliced, @max_steps)
   families = shading.families(sliced)
   entries = shadings.filter_map(shaded => {
-    explanation = try explainer.explain(shaded)
+    draft = try drafter.draft(shaded)
     answer = sliced.share(shaded)
-    appeal = looks(sliced, families, shaded) + surprise(sliced, shaded) + depth(explanation)
-    score = appeal - @staleness(answer, explanation) + @rng.below(luck)
-    Entry { sliced, shaded, explanation, score }
+    appeal = looks(sliced, families, shaded) + surprise(sliced, shaded) + depth(draft)
+    score = appeal - @staleness(answer, draft) + @rng.below(luck)
+    Entry { sliced, shaded, answer, draft, score }
   })
 
   entries.max_by(entry => entry.score)
@@ -93,8 +101,8 @@ fn surprise(sliced: SlicedPie, shaded: RegionSet) -> Int {
 }
 
 // Favors an explanation with an idea in it over one that only adds up what's shaded.
-fn depth(explanation: Explanation) -> Int {
-  match explanation {
+fn depth(draft: Explanation) -> Int {
+  match draft {
     :by_triangles(triangles) => if 12 <= triangles.size <= 36 { 5 } else { 2 }
     :by_pieces(plan) => {
       has_idea = plan.moves.any(move => move.is_removal or move.group.measure is :bow_tie(_, _))
@@ -104,8 +112,8 @@ fn depth(explanation: Explanation) -> Int {
 }
 
 // Counts against repeating a recent answer or method.
-fn Dealer.staleness(self, answer: Fraction, explanation: Explanation) -> Int {
-  is_counted = explanation is :by_triangles(_)
+fn Dealer.staleness(self, answer: Fraction, draft: Explanation) -> Int {
+  is_counted = draft is :by_triangles(_)
   4 * @recent.count(earlier => earlier.answer == answer)
-    + 2 * @recent.count(earlier => (earlier.explanation is :by_triangles(_)) == is_counted)
+    + 2 * @recent.count(earlier => (earlier.draft is :by_triangles(_)) == is_counted)
 }

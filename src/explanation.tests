@@ -1,16 +1,17 @@
+import ./pie { Pie }
 import ./pieces { Piece }
 import ./samples
-import ./pie { Pie }
 
-fn explained(sliced: SlicedPie, shaded: RegionSet, max_steps: Int) -> Explanation {
-  Explainer(sliced, max_steps).explain(shaded) else panic("no explanation")
+fn explained(sliced: SlicedPie, shaded: RegionSet) -> Explanation {
+  Explainer(sliced).explain(shaded) else panic("no explanation")
 }
 
 test "the tilted square is explained by counting, which takes two steps" {
   tilted = samples.tilted_square()
   middle = samples.middle(tilted)
-  expect Explainer(tilted, 1).explain(middle) is none
-  explanation = explained(tilted, middle, 2)
+  expect Drafter(tilted, 1).draft(middle) is none
+  explanation = explained(tilted, middle)
+  expect Drafter(tilted, 2).draft(middle) == explanation
   expect explanation is :by_triangles(_) and explanation.shows(tilted, middle, Fraction(1, 5))
   expect not explanation.shows(tilted, middle, Fraction(1, 4))
 }
@@ -112,14 +113,14 @@ test "the check lets a marked triangle join a bow tie, but only after its height
 test "the shortest explanation is given, and counting wins a tie" {
   diamond = samples.sliced(:square, [(6, 18), (18, 30), (30, 42), (42, 6)])
   expect tiling.find(diamond) is not none
-  expect explained(diamond, samples.middle(diamond), 6).step_count() == 1
+  expect explained(diamond, samples.middle(diamond)).step_count() == 1
 
   // A half less a corner takes two steps, as counting does.
   sliced = samples.sliced(:square, [(0, 24), (6, 18)])
   band = sliced.regions.find_where(region => region.area() * 8 == sliced.figure.pie.area() * 3)
   shaded = regions.only(band else panic("no band"))
   expect Planner(sliced, 6).plan_for(shaded)?.step_count() == 2
-  expect explained(sliced, shaded, 6) is :by_triangles(_)
+  expect explained(sliced, shaded) is :by_triangles(_)
 }
 
 // How a piece is described on a card.
@@ -182,7 +183,7 @@ test "every shading gets the fewest steps that there are, up to six" (pie: Pie, 
   sliced = samples.tangled(pie, 4, seed)
   fewest = fewest_steps(sliced)
   can_count = tiling.find(sliced) is not none
-  explainer = Explainer(sliced, 6)
+  explainer = Explainer(sliced)
   for shaded in 1..sliced.everything() {
     found = explainer.explain(shaded)
     is_counted = can_count and fewest.get(shaded) != 1
@@ -190,6 +191,23 @@ test "every shading gets the fewest steps that there are, up to six" (pie: Pie, 
     if found is some(explanation) {
       expect (explanation is :by_triangles(_)) == is_counted
       expect explanation.shows(sliced, shaded, sliced.share(shaded))
+    }
+  }
+}
+
+test "a draft only gives way to a shorter explanation, the same whether dealt or written" (
+  pie: Pie,
+  seed: Int,
+) {
+  sliced = samples.tangled(pie, 4, seed)
+  explainer = Explainer(sliced)
+  for max_steps in 1..=6 {
+    drafter = Drafter(sliced, max_steps)
+    for shaded in 1..sliced.everything() {
+      draft = drafter.draft(shaded) else continue
+      found = explainer.explain(shaded) else panic("no explanation")
+      expect found == draft or found.step_count() < draft.step_count()
+      if max_steps == 6 { expect shortened(sliced, shaded, draft) == found }
     }
   }
 }

@@ -64,11 +64,8 @@ fn make(line: Str, max_steps: Int) -> Sheet {
   sliced = slice_legibly(written.figure)
   numbers = written.shade else return :map(sliced, listings(sliced))
   shaded = shading_of(sliced, numbers)
-  :card(explained(explainer_for(sliced), sliced, shaded, max_steps))
+  :card(explained(Explainer(sliced), sliced, shaded, max_steps))
 }
-
-// A search with fewer steps could miss a plan that uses one bow tie twice.
-fn explainer_for(sliced: SlicedPie) -> Explainer { Explainer(sliced, explanation.longest) }
 
 fn explained(explainer: Explainer, sliced: SlicedPie, shaded: RegionSet, max_steps: Int) -> Puzzle {
   found = explainer.explain(shaded) else fail Unexplained { needed: none }
@@ -78,7 +75,7 @@ fn explained(explainer: Explainer, sliced: SlicedPie, shaded: RegionSet, max_ste
 
 // Each region's card is really made, so a map only promises explanations that have been checked.
 fn listings(sliced: SlicedPie) -> List<Listing> {
-  explainer = explainer_for(sliced)
+  explainer = Explainer(sliced)
   numbering.order(sliced).map(index => {
     alone = regions.only(index)
     share = sliced.share(alone)

@@ -5,7 +5,8 @@ import ./pie { Pie }
 import ./pieces { Measure, Piece }
 import ./regions { RegionSet, SlicedPie }
 
-// Pieces that don't overlap and have the same measures, so that one step deals with them all.
+// Pieces that don't overlap and have the same measures, so that one step deals with them all. If
+// any of them is a bow tie, the first one is, and so is the group's measure.
 pub data Group { measure: Measure, pieces: List<Piece>, regions: RegionSet }
 
 // What is held before and after a move is never counted twice or less than once: only held regions
@@ -30,11 +31,15 @@ fn steps_for(measure: Measure) -> Int {
 // Whether a move comes with a step that finds its height. That step gives the heights of both
 // halves of a bow tie, so it isn't repeated for a later move with the same two bases.
 pub fn Plan.finds_height(self, index: Int) -> Bool {
-  :bow_tie(base, twin_base) = @moves[index].group.measure else return false
-  not @moves[..index].any(earlier => {
-    earlier.group.measure == :bow_tie(base, twin_base)
-      or earlier.group.measure == :bow_tie(twin_base, base)
-  })
+  measure = @moves[index].group.measure
+  measure is :bow_tie(_, _)
+    and not @moves[..index].any(earlier => have_same_bases(earlier.group.measure, measure))
+}
+
+// Whether both are bow ties with the same two bases, in either order.
+fn have_same_bases(measure: Measure, other: Measure) -> Bool {
+  :bow_tie(base, twin_base) = measure else return false
+  other == measure or other == :bow_tie(twin_base, base)
 }
 
 pub spec fn Plan.steps_before(self, index: Int) -> Int {
@@ -69,17 +74,35 @@ pub fn Tally.after(self, pie: Pie, move: Move) -> Tally {
   }
 }
 
+// A search either charges for a bow tie's height at each move, or takes it as found beforehand.
+type Heights = charged | found
+
+// The measure that a search groups a piece by, and charges for.
+fn Heights.measure_of(self, piece: Piece) -> Measure {
+  match self {
+    :charged => piece.measure
+    :found => piece.measure.with_height()
+  }
+}
+
+// Turns a group that a search made into one for a card, which has to show where a height came from.
+fn Group.with_bow_ties_first(self) -> Group {
+  ordered = @pieces.sorted_by(piece => piece.twin is none)
+  Group { measure: ordered[0].measure, pieces: ordered, regions: @regions }
+}
+
 // Every group that the pieces make, with the smallest first. Where two cover the same regions, only
 // the quicker one is kept.
-fn groups_of(easy: [Piece]) -> List<Group> {
+fn groups_of(easy: [Piece], heights: Heights) -> List<Group> {
   var groups = List<Group>()
   for piece in easy {
+    measure = heights.measure_of(piece)
     larger = groups.filter_map(group => {
-      if group.measure != piece.measure or (group.regions & piece.regions) != 0 { return none }
+      if group.measure != measure or (group.regions & piece.regions) != 0 { return none }
       Group { ..group, pieces: group.pieces + [piece], regions: group.regions | piece.regions }
     })
 
-    groups.push(Group { measure: piece.measure, pieces: [piece], regions: piece.regions })
+    groups.push(Group { measure, pieces: [piece], regions: piece.regions })
     groups.append(larger)
   }
 
@@ -96,9 +119,9 @@ fn groups_of(easy: [Piece]) -> List<Group> {
 // piece at a time, and never goes on from the same set twice.
 type Sweep { steps: Int, pieces: List<RegionSet>, is_removal: Bool, seen: Set<RegionSet> = Set() }
 
-fn sweeps_of(easy: [Piece]) -> List<Sweep> {
+fn sweeps_of(easy: [Piece], heights: Heights) -> List<Sweep> {
   var sweeps = List<Sweep>()
-  for measure, alike in easy.group_by(piece => piece.measure) {
+  for measure, alike in easy.group_by(piece => heights.measure_of(piece)) {
     sets = alike.map(piece => piece.regions)
     for is_removal in [false, true] {
       sweeps.push(Sweep { steps: steps_for(measure), pieces: sets, is_removal })
@@ -123,15 +146,48 @@ fn Sweep.explore(edit self, held: RegionSet, edit found: List<RegionSet>) {
 // The last move of a shortest plan for a set of regions. The two starting sets have none.
 type Arrival = start | by_group(Size)
 
-// The shortest plans for all the sets that can be reached in some number of steps. It allows two
-// steps for every bow tie, so a plan that uses one twice comes out a step shorter than that.
+// A plan for each set that one search reached.
 pub type Planner { groups: List<Group>, arrivals: Map<RegionSet, Arrival> }
 
+// Searches just once, by allowing two steps for every move with a bow tie, and keeping bow ties
+// apart from other triangles. So only a plan that has no bow tie is sure not to be missed.
 pub fn Planner.new(sliced: SlicedPie, max_steps: Int) -> Planner {
+  search(sliced, pieces.find(sliced), :charged, max_steps)
+}
+
+// Searches once for each choice of heights to find, with the steps that are left. Among them, these
+// have a shortest plan for every set whose shortest plans all need a bow tie.
+pub fn planners_with_heights(sliced: SlicedPie, max_steps: Int) -> List<Planner> {
   easy = pieces.find(sliced)
-  groups = groups_of(easy)
+  height_choices(easy, max_steps).map(chosen => {
+    usable = easy.filter(piece => {
+      piece.twin is none or chosen.any(measure => have_same_bases(measure, piece.measure))
+    })
+
+    search(sliced, usable, :found, max_steps - chosen.size)
+  })
+}
+
+// The choices of one or more bow ties with different bases, with the smallest first. Each needs a
+// step for its height and a move to use it, so only so many fit. In this order, the first choice to
+// give a shortest plan uses all its heights, and so is the same for any limit that the plan fits.
+fn height_choices(easy: [Piece], max_steps: Int) -> List<List<Measure>> {
+  var bow_ties = List<Measure>(), choices: List<List<Measure>> = [[]]
+  for piece in easy {
+    measure = piece.measure
+    if piece.twin is none or bow_ties.any(other => have_same_bases(other, measure)) { continue }
+    bow_ties.push(measure)
+    larger = choices.map(chosen => chosen + [measure])
+    choices.append(larger.filter(chosen => 2 * chosen.size <= max_steps))
+  }
+
+  choices[1..].sorted_by(chosen => chosen.size)
+}
+
+fn search(sliced: SlicedPie, easy: [Piece], heights: Heights, max_steps: Int) -> Planner {
+  groups = groups_of(easy, heights)
   indexes = Map.of_pairs(List.filled_by(groups.size, index => (groups[index].regions, index)))
-  var sweeps = sweeps_of(easy)
+  var sweeps = sweeps_of(easy, heights)
 
   // Nothing comes first, so that an easy piece is taken directly and not as the whole less the
   // rest.
@@ -167,7 +223,7 @@ pub fn Planner.new(sliced: SlicedPie, max_steps: Int) -> Planner {
 pub fn Planner.plan_for(self, wanted: RegionSet) -> Plan? {
   var moves = List<Move>(), held = wanted
   while @arrivals.get(held) is some(:by_group(index)) {
-    group = @groups[index]
+    group = @groups[index].with_bow_ties_first()
     moves.push(Move { group, is_removal: (held & group.regions) == 0 })
     held ^= group.regions
   }

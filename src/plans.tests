@@ -57,7 +57,7 @@ test "a plan ends with its regions and their true share, in the steps allowed" (
 
 // Tries every group from every set. Printed cards have the plans that this chooses.
 fn plain_arrivals(sliced: SlicedPie, max_steps: Int) -> Map<RegionSet, Arrival> {
-  groups = groups_of(pieces.find(sliced))
+  groups = groups_of(pieces.find(sliced), :charged)
   var arrivals = Map.of_pairs([(u64(0), Arrival.start), (sliced.everything(), Arrival.start)])
   var reached_in: List<List<RegionSet>> = [arrivals.keys()]
   for steps in 1..=max_steps {

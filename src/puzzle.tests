@@ -3,7 +3,7 @@ import ./samples
 test "a puzzle is refused if its explanation is a step too long" {
   star = samples.star()
   middle = samples.middle(star)
-  found = explanation.Explainer(star, 6).explain(middle) else panic("no explanation")
+  found = explanation.Explainer(star).explain(middle) else panic("no explanation")
   expect Puzzle.within(1, star, middle, found) is none
   expect Puzzle.within(2, star, middle, found)?.answer == Fraction(1, 3)
 }

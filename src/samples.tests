@@ -69,6 +69,6 @@ pub fn tangled(pie: Pie, count: Int, seed: Int) -> SlicedPie {
 }
 
 pub fn puzzle_of(pie: SlicedPie, shaded: RegionSet) -> Puzzle {
-  found = Explainer(pie, 6).explain(shaded) else panic("no explanation")
+  found = Explainer(pie).explain(shaded) else panic("no explanation")
   Puzzle.within(6, pie, shaded, found) else panic("too long")
 }
