@@ -590,3 +590,22 @@ test "a dealt card's triangles go together too, and it's still the same puzzle" 
       """)
   })
 }
+
+test "a hexagon that's cut along its plain grid is counted" with scenarios {
+  with_tool(() => {
+    ran = run_figures("hexagon BC2/3-FA1/3 shade 2\nhexagon BC2/3-FA1/3\n")
+    expect ran.exit_code == 0
+    expect ran.stdout == """
+      Card 1: 8/27 of the hexagon is shaded.
+        1. Divide the hexagon into 54 identical triangles.
+        2. Count them: 16 of the 54 are shaded.
+           16/54 = 8/27
+
+      Map 2: the hexagon has 2 regions.
+        Region 1: 19/27, 2 steps
+        Region 2: 8/27, 2 steps
+
+
+      """
+  })
+}
