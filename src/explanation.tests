@@ -1,3 +1,4 @@
+import ./figure { Cut, Figure }
 import ./pie { Pie }
 import ./pieces { Piece }
 import ./samples
@@ -208,6 +209,39 @@ test "a draft only gives way to a shorter explanation, the same whether dealt or
       found = explainer.explain(shaded) else panic("no explanation")
       expect found == draft or found.step_count() < draft.step_count()
       if max_steps == 6 { expect shortened(sliced, shaded, draft) == found }
+    }
+  }
+}
+
+// The lines of the plain grid that divides each side of a hexagon into this many parts.
+fn grid_lines(parts: Int) -> List<Cut> {
+  var cuts = Set<Cut>()
+  for side in 0..6 {
+    for row in 1..=parts {
+      from = Pie.hexagon.wrap(12 * side - 12 * row / parts)
+      to = Pie.hexagon.wrap(12 * side + 12 + 12 * row / parts)
+      cuts.add(Cut.joining(:hexagon, from, to) else panic("not a cut"))
+    }
+  }
+
+  cuts.keys().sorted()
+}
+
+test "every hexagon that's cut along a plain grid can be counted" {
+  set_time_limit(120s)
+  var choices: List<List<Cut>> = [[]]
+  for cut in grid_lines(each(1, 2, 3)) {
+    choices.append(choices.filter(cuts => cuts.size < figure.max_cuts).map(cuts => cuts + [cut]))
+  }
+
+  for cuts in choices[1..] {
+    // Of the figures with five cuts or more, this leaves out those that are another turned over.
+    written = Figure { pie: :hexagon, cuts }
+    if cuts.size > 4 and written.standard_cuts() != cuts { continue }
+    sliced = regions.slice(written) else panic("off the lattice")
+    explainer = Explainer(sliced)
+    for index in 0..sliced.regions.size {
+      expect explainer.explain(regions.only(index)) is some(found) and found.step_count() <= 2
     }
   }
 }
