@@ -5,6 +5,8 @@ between corners, midpoints, thirds and quarters, with some regions shaded. The b
 fraction and explains it in numbered pictures, in one of two ways:
 
 - **Counting.** The whole pie is divided into identical triangles, and the shaded ones are counted.
+  A hexagon whose cuts all follow its plain grid of 6, 24 or 54 equilateral triangles can always be
+  counted. Other ways to count a figure may be missed.
 - **Easy pieces.** Halves, triangles and strips whose sizes can be read off the marks are taken away
   or added. Where a triangle's height isn't marked, a pair of similar triangles gives it.
 

@@ -43,16 +43,18 @@ pub fn Drafter.draft(self, shaded: RegionSet) -> Explanation? {
 }
 
 // Does the searches for what a draft can miss.
-type Reviser { planners: List<Planner> }
+type Reviser { grid: List<Polygon>?, planners: List<Planner> }
 
 fn Reviser.new(sliced: SlicedPie, max_steps: Int) -> Reviser {
-  Reviser { planners: plans.planners_with_heights(sliced, max_steps) }
+  grid = if max_steps >= 2 { tiling.plain_grid(sliced) } else { none }
+  Reviser { grid, planners: plans.planners_with_heights(sliced, max_steps) }
 }
 
-// A draft wins a tie, since cards have been printed with it.
+// A draft wins a tie, since cards have been printed with it. After that, counting does.
 fn Reviser.revise(self, shaded: RegionSet, draft: Explanation?) -> Explanation? {
   var found = List<Explanation>()
   if draft is some(first) { found.push(first) }
+  if @grid is some(triangles) { found.push(:by_triangles(triangles)) }
   for planner in @planners {
     if planner.plan_for(shaded) is some(plan) { found.push(:by_pieces(plan)) }
   }

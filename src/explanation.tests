@@ -183,7 +183,7 @@ fn fewest_steps(sliced: SlicedPie) -> Map<RegionSet, Int> {
 test "every shading gets the fewest steps that there are, up to six" (pie: Pie, seed: Int) {
   sliced = samples.tangled(pie, 4, seed)
   fewest = fewest_steps(sliced)
-  can_count = tiling.find(sliced) is not none
+  can_count = tiling.find(sliced) is not none or tiling.plain_grid(sliced) is not none
   explainer = Explainer(sliced)
   for shaded in 1..sliced.everything() {
     found = explainer.explain(shaded)
@@ -235,10 +235,7 @@ test "every hexagon that's cut along a plain grid can be counted" {
   }
 
   for cuts in choices[1..] {
-    // Of the figures with five cuts or more, this leaves out those that are another turned over.
-    written = Figure { pie: :hexagon, cuts }
-    if cuts.size > 4 and written.standard_cuts() != cuts { continue }
-    sliced = regions.slice(written) else panic("off the lattice")
+    sliced = regions.slice(Figure { pie: :hexagon, cuts }) else panic("off the lattice")
     explainer = Explainer(sliced)
     for index in 0..sliced.regions.size {
       expect explainer.explain(regions.only(index)) is some(found) and found.step_count() <= 2

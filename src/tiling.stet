@@ -29,6 +29,25 @@ pub fn find(sliced: SlicedPie) -> List<Polygon>? {
   none
 }
 
+// Returns a hexagon's plain grid of 6, 24 or 54 equilateral triangles, if every cut follows one.
+// `find` can miss that, since no region need have a corner that gives its triangle.
+pub fn plain_grid(sliced: SlicedPie) -> List<Polygon>? {
+  pie = sliced.figure.pie
+  if pie != :hexagon { return none }
+  side = pie.outline().edge(0)
+  for parts in 1..=3 {
+    corners = [side.from, side.to, geometry.center].map(point => {
+      geometry.between(side.from, point, 1, parts) else panic("the grid is on the lattice")
+    })
+
+    var search = Search { pie, tile: tile_of(pie, Polygon { corners }) }
+    if sliced.common_area() % search.tile.area != 0 { continue }
+    if search.fill_all(sliced.regions) is some(triangles) { return triangles }
+  }
+
+  none
+}
+
 // The triangles that can be snipped off a region's corner, by taking all, a half, a third or a
 // quarter of each edge, and whose area goes evenly into every region's.
 fn likely_tiles(sliced: SlicedPie) -> List<Tile> {
