@@ -52,6 +52,10 @@ fn Reviser.new(sliced: SlicedPie, max_steps: Int) -> Reviser {
 
 // A draft wins a tie, since cards have been printed with it. After that, counting does.
 fn Reviser.revise(self, shaded: RegionSet, draft: Explanation?) -> Explanation? {
+  claim if draft is some(first) {
+    result is some(best) and (best == first or best.step_count() < first.step_count())
+  }
+
   var found = List<Explanation>()
   if draft is some(first) { found.push(first) }
   if @grid is some(triangles) { found.push(:by_triangles(triangles)) }
