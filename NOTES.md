@@ -33,8 +33,7 @@ None.
   card or a map it always goes that far, and `--steps` only limits the pictures on a card.
 - Dealing picks its puzzles by a quicker search, so it may pass over one that would fit. The card
   that it picks still gets the fewest steps.
-- A card gives the shortest explanation that was found, and counting wins a tie. Nobody is asked to
-  count more than 54 triangles.
+- Nobody is asked to count more than 54 triangles.
 - Only lengths on the rim get ticks. Each side has at most four equal parts, and no more than its
   cuts need.
 - A dealt figure has 2 to 8 cuts and 4 to 21 regions, with no specks or very short edges.

@@ -10,6 +10,8 @@ fraction and explains it in numbered pictures, in one of two ways:
 - **Easy pieces.** Halves, triangles and strips whose sizes can be read off the marks are taken away
   or added. Where a triangle's height isn't marked, a pair of similar triangles gives it.
 
+A card gets the fewest steps that its easy pieces allow, up to six. Counting takes two, and wins a tie.
+
 ## Running it
 
 Build it with `stet build`, which writes tmp/main. Then:
@@ -59,7 +61,7 @@ first and then leftmost.
 Figures are numbered from `--first`. One with `shade` becomes a card. One without is saved as a map,
 such as map-01.svg, with its corners lettered and its regions numbered. The key gives each region's
 share, and the steps that it would need if it alone were shaded. The search always goes to six
-steps, which takes a few seconds for the hardest figures, and a card is accepted if its pictures fit
+steps, which takes about a second for the hardest figures, and a card is accepted if its pictures fit
 `--steps`.
 
 If any line is refused, nothing is saved or printed, and each such line is reported with its reason.
@@ -124,6 +126,12 @@ tested, on examples.
 
 **Only tested:**
 - That puzzles are found, the options, and which figures, shadings and explanations are chosen.
+- That a card has the fewest steps, and isn't refused if they fit. A plain search confirms that for
+  every shading of random figures with up to four cuts.
+- That a hexagon on a plain grid can be counted, which is tried for every such figure.
+- That a seed deals what it dealt before, and that an explanation only changes to a shorter one.
+  test/reprint.py holds 790 cards to that.
+- How long a line takes, which test/speed.py measures for the most crowded figures.
 - That a seed gives the same key and the same files again, byte for byte, and that different cards
   have different lines at their foot.
 - That `--first` leaves the puzzles, their order and their explanations as they were.
@@ -153,3 +161,7 @@ and `plans` (the searches). `explanation` and `ruler` check it, `deck` picks it,
 and `front` and `back` draw it. Your own figures come by `notation` (lines), `numbering` and `own`
 instead, and `region_map` draws their maps. All geometry before the drawing is in whole numbers. The
 longer proofs are in src/proofs/.
+
+An explanation is found in two stages. A quick search gives a draft, and a full one replaces it if
+there's a shorter way. Puzzles are dealt by their drafts, so changing those would change what a seed
+deals.
