@@ -8,7 +8,9 @@ fraction and explains it in numbered pictures, in one of two ways:
   A hexagon whose cuts all follow its plain grid of 6, 24 or 54 equilateral triangles can always be
   counted. Other ways to count a figure may be missed.
 - **Easy pieces.** Halves, triangles and strips whose sizes can be read off the marks are taken away
-  or added. Where a triangle's height isn't marked, a pair of similar triangles gives it.
+  or added. Where the marks don't give a triangle's height, a bow tie may. A *bow tie* is two similar
+  triangles that stand on opposite sides of the pie and meet tip to tip. Their heights are in the same
+  ratio as their bases, and working that out takes a step of its own.
 
 A card gets the fewest steps that its easy pieces allow, up to six. Counting takes two, and wins a tie.
 
@@ -35,7 +37,7 @@ the seed and an answer key. To print a card, open its files in a browser.
 
 To number on from an earlier run, use `--first`. With `--count 2 --first 7`, the same two puzzles
 become cards 7 and 8, in card-07-front.svg and so on. Their feet end with `first 7`, since you need
-that as well as the seed to make them again. For new puzzles, use a new seed.
+that as well as the seed to make them again. For other puzzles, use another seed.
 
 It exits with 1 if it runs out of new puzzles, keeping those that it made, with 2 for an option
 that's wrong or given twice, and with 3 if it can't save. It runs out after a few hundred cards with
@@ -74,11 +76,19 @@ It exits with 2 if the file can't be read or has no figures, or if a line is wro
 
 Otherwise it exits with 1 if a card needs more steps, or has no explanation.
 
-**The limit on crossings.** Nothing is rounded, so every crossing has to fall on a fine grid. Its
-lines are parallel to the sides AB and BC, and divide a hexagon's side, or half of a square's, into
-10,810,800 parts, which is 16 × 27 × 25 × 7 × 11 × 13. So cuts that cross at seventeenths, nineteenths
-or twenty-thirds are refused, as in `square A-BC1/4 B-CD1/4`. Corners and midpoints alone always
-work, as do a square's corners and thirds.
+## Limits
+
+- A new seed may repeat a card from another seed. For example, card 3 of seed 1 is card 1 of seed 4.
+- An easy piece is bounded by cuts and the rim, and never by an added line. So
+  `hexagon A-DE1/2 shade 1` has no explanation, although a line from A to E would give one.
+- A height that's been found serves every bow tie with the same two bases, even one that the card
+  doesn't show.
+- Nothing is rounded, so every crossing has to fall on a fine grid. Its lines are parallel to the
+  sides AB and BC, and divide a hexagon's side, or half of a square's, into 10,810,800 parts, which is
+  16 × 27 × 25 × 7 × 11 × 13. So cuts that cross at seventeenths, nineteenths or twenty-thirds are
+  refused, as in `square A-BC1/4 B-CD1/4`. Corners and midpoints alone always work, as do a square's
+  corners and thirds.
+- If the key can't be written, as to a full disk, the program says so and exits with 101.
 
 ## What's proved, checked and tested
 
@@ -116,7 +126,7 @@ is made with that explanation.
 - The explanation has no more steps than the limit.
 - Counted triangles are identical, fill the pie without overlap, and cross no cut.
 - Each base, height and end of an easy piece has the size that's stated. It can be read off the marks,
-  or off a bow tie, which is two similar triangles that stand tip to tip.
+  or off a bow tie.
 - Each easy piece has the area that its measures give, and is there to take away or free to add.
 - The explanation ends with the shaded regions and the answer.
 
