@@ -1,0 +1,48 @@
+// What a seed deals.
+import server/scenarios { run_command }
+import /src/main { above_foot, four_triangles, key_for_2027, run_figures, saved, with_tool }
+
+test "the seed that's printed makes the same cards again, even a year later" with scenarios {
+  with_tool(() => {
+    first = run_command("-n 2")
+    seed = first.stdout.lines()[0].strip_prefix("Seed ") else panic("no seed")
+    scenarios.move_clock(365 * 24h)
+    expect run_command("-n 2 --seed {seed} -o again") == first
+    expect saved("again", 2) == saved("cards", 2)
+  })
+}
+
+test "--lines gives each dealt card's line, and changes nothing else" with scenarios {
+  with_tool(() => {
+    ran = run_command("--count 2 --seed 2027 --lines")
+    expect ran.exit_code == 0 and ran.stdout == "Seed 2027\n\n{key_for_2027}"
+    expect run_command("--count 2 --seed 2027 -o plain").stdout.lines()
+      == ran.stdout.lines().filter(line => not line.starts_with("  Figure: "))
+    expect saved("plain", 2) == saved("cards", 2)
+  })
+}
+
+test "the lines of dealt cards make those cards again, with no seed" with scenarios {
+  with_tool(() => {
+    expect run_command("--count 2 --seed 2027 -o dealt").exit_code == 0
+    ran = run_figures(
+      "square A-BC1/2 AB1/2-D B-CD1/2 C-DA1/2 shade 1 3 7 9\nhexagon AB2/3-D B-E shade 1\n",
+      "--lines",
+    )
+    expect ran.exit_code == 0 and ran.stdout == key_for_2027 and ran.stderr == ""
+    expect saved("cards", 2).map(side => above_foot(side))
+      == saved("dealt", 2).map(side => above_foot(side))
+    expect not saved("cards", 2).any(side => side.contains("seed"))
+  })
+}
+
+test "a dealt card's triangles go together too, and it's still the same puzzle" with scenarios {
+  with_tool(() => {
+    expect run_command("--seed 113 -n 3 --lines").stdout.ends_with("""
+      Card 3: 1/2 of the square is shaded.
+        Figure: square A-CD1/2 AB1/2-BC1/2 AB1/2-D BC1/2-CD1/2 shade 3 4
+      {four_triangles}
+
+      """)
+  })
+}
