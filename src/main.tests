@@ -8,12 +8,18 @@ pub fn run_figures(text: Str, options: Str = "") -> scenarios.CommandResult {
   run_command("--figures mine.txt {options}")
 }
 
-// The front and then the back of each card.
-pub fn saved(folder: Str, count: Int) -> List<Text> {
-  List.filled_by(2 * count, index => {
-    side = if index % 2 == 0 { "front" } else { "back" }
-    read_file("{folder}/card-0{index / 2 + 1}-{side}.svg") else panic("not saved")
-  })
+// A file is named without its ending, as in "card-01-front" or "map-100".
+fn contents(name: Str, folder: Str) -> Text? { read_file("{folder}/{name}.svg") }
+
+pub fn is_saved(name: Str) -> Bool { contents(name, "cards") is not none }
+
+pub fn saved(name: Str, folder: Str = "cards") -> Text {
+  contents(name, folder) else panic("{name} wasn't saved in {folder}")
+}
+
+// The front and then the back of each card, given its number as it's written in the file names.
+pub fn sides(numbers: [Str], folder: Str = "cards") -> List<Text> {
+  numbers.flat_map(number => ["front", "back"].map(side => saved("card-{number}-{side}", folder)))
 }
 
 pub fn foot_of(side: Str) -> Text {
@@ -23,11 +29,6 @@ pub fn foot_of(side: Str) -> Text {
 
 // A side of a card without its foot.
 pub fn above_foot(side: Str) -> Text { side.replace(foot_of(side), "") }
-
-// The foot of each of the files in cards/ that are named.
-pub fn feet_of(names: [Str]) -> List<Text> {
-  names.map(name => foot_of(read_file("cards/{name}.svg") else panic("{name} wasn't saved")))
-}
 
 pub const key_for_2027 = """
   Card 1: 1/5 of the square is shaded.

@@ -1,6 +1,6 @@
 // What a seed deals.
 import server/scenarios { run_command }
-import /src/main { above_foot, four_triangles, key_for_2027, run_figures, saved, with_tool }
+import /src/main { above_foot, four_triangles, key_for_2027, run_figures, sides, with_tool }
 
 test "the seed that's printed makes the same cards again, even a year later" with scenarios {
   with_tool(() => {
@@ -8,7 +8,7 @@ test "the seed that's printed makes the same cards again, even a year later" wit
     seed = first.stdout.lines()[0].strip_prefix("Seed ") else panic("no seed")
     scenarios.move_clock(365 * 24h)
     expect run_command("-n 2 --seed {seed} -o again") == first
-    expect saved("again", 2) == saved("cards", 2)
+    expect sides(["01", "02"], "again") == sides(["01", "02"])
   })
 }
 
@@ -18,7 +18,7 @@ test "--lines gives each dealt card's line, and changes nothing else" with scena
     expect ran.exit_code == 0 and ran.stdout == "Seed 2027\n\n{key_for_2027}"
     expect run_command("--count 2 --seed 2027 -o plain").stdout.lines()
       == ran.stdout.lines().filter(line => not line.starts_with("  Figure: "))
-    expect saved("plain", 2) == saved("cards", 2)
+    expect sides(["01", "02"], "plain") == sides(["01", "02"])
   })
 }
 
@@ -30,9 +30,9 @@ test "the lines of dealt cards make those cards again, with no seed" with scenar
       "--lines",
     )
     expect ran.exit_code == 0 and ran.stdout == key_for_2027 and ran.stderr == ""
-    expect saved("cards", 2).map(side => above_foot(side))
-      == saved("dealt", 2).map(side => above_foot(side))
-    expect not saved("cards", 2).any(side => side.contains("seed"))
+    expect sides(["01", "02"]).map(side => above_foot(side))
+      == sides(["01", "02"], "dealt").map(side => above_foot(side))
+    expect not sides(["01", "02"]).any(side => side.contains("seed"))
   })
 }
 

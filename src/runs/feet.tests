@@ -1,6 +1,6 @@
 // Different cards have different feet, so the cards in one folder can be told apart.
 import server/scenarios { run_command }
-import /src/main { above_foot, foot_of, run_figures, saved, with_tool }
+import /src/main { above_foot, foot_of, run_figures, saved, sides, with_tool }
 
 test "a card that's left from a run with the same seed can be told from the new ones"
     with scenarios {
@@ -8,7 +8,7 @@ test "a card that's left from a run with the same seed can be told from the new 
     expect run_command("-n 2 --seed 7 --shape hexagon").exit_code == 0
     expect run_command("-n 1 --seed 7 --shape square").exit_code == 0
     expect run_command("-n 2 --seed 7 --shape square -o fresh").exit_code == 0
-    expect foot_of(saved("cards", 2)[2]) != foot_of(saved("fresh", 2)[2])
+    expect foot_of(saved("card-02-front")) != foot_of(saved("card-02-front", "fresh"))
   })
 }
 
@@ -16,9 +16,9 @@ test "one seed's cards have different feet, even where --first gives them the sa
     with scenarios {
   with_tool(() => {
     expect run_command("-n 2 --seed 4").exit_code == 0
-    before = saved("cards", 2)
+    before = sides(["01", "02"])
     expect run_command("-n 1 --seed 4 --first 2").exit_code == 0
-    after = saved("cards", 2)
+    after = sides(["01", "02"])
     expect after[..2] == before[..2]
     for side in 2..4 {
       expect above_foot(after[side]) != above_foot(before[side])
@@ -37,8 +37,9 @@ test "my own cards have different feet, even if only one cut or region differs" 
     ]
     feet = lines.map(line => {
       expect run_figures(line).exit_code == 0
-      expect foot_of(saved("cards", 1)[0]) == foot_of(saved("cards", 1)[1])
-      foot_of(saved("cards", 1)[0])
+      foot = foot_of(saved("card-01-front"))
+      expect foot_of(saved("card-01-back")) == foot
+      foot
     })
 
     expect Set.of(feet).size == lines.size

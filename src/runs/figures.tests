@@ -1,6 +1,6 @@
 // The cards, maps and refusals that --figures gives.
-import server/scenarios { read_file, run_command, write_file }
-import /src/main { four_triangles, run_figures, saved, with_tool }
+import server/scenarios { run_command, write_file }
+import /src/main { four_triangles, is_saved, run_figures, with_tool }
 
 test "my own lines are given back in their standard form" with scenarios {
   with_tool(() => {
@@ -103,9 +103,8 @@ test "a figure with no shading is saved as a map, and numbered along with the ca
 
 
       """
-    expect ["card-01-front", "map-02", "card-02-front", "card-03-back"].map(
-      name => read_file("cards/{name}.svg") is not none
-    ) == [true, true, false, true]
+    expect ["card-01-front", "map-02", "card-02-front", "card-03-back"].map(name => is_saved(name))
+      == [true, true, false, true]
   })
 }
 
@@ -160,7 +159,7 @@ test "a refusal saves and prints nothing, and a wrong line outranks one that's u
       ("# Monday\n\n", 2, "shaded: the file has no figures\n"),
     ] {
       expect run_figures(text) == scenarios.CommandResult { exit_code: u8(exit_code), stderr }
-      expect read_file("cards/card-01-back.svg") is none
+      expect not is_saved("card-01-back")
     }
 
     expect run_figures(good + long, "--steps 4").exit_code == 0

@@ -1,9 +1,11 @@
 // How --first numbers the key, the files and the feet.
-import server/scenarios { read_file, run_command }
-import /src/main { feet_of, foot_of, key_for_2027, run_figures, saved, with_tool }
+import server/scenarios { run_command }
+import /src/main { foot_of, is_saved, key_for_2027, run_figures, saved, sides, with_tool }
 
 // How the foot of each of these files begins.
-fn numbers_on(names: [Str]) -> List<Text> { feet_of(names).map(foot => "{foot.cut_text(" · ").0}") }
+fn numbers_on(names: [Str]) -> List<Text> {
+  names.map(name => "{foot_of(saved(name)).cut_text(" · ").0}")
+}
 
 test "--first 1 changes nothing" with scenarios {
   with_tool(() => {
@@ -12,26 +14,26 @@ test "--first 1 changes nothing" with scenarios {
       and ran.stdout.lines()
         == "Seed 2027\n\n{key_for_2027}".lines().filter(line => not line.starts_with("  Figure: "))
     expect run_command("--count 2 --seed 2027 -o plain") == ran
-    expect saved("plain", 2) == saved("cards", 2)
-    expect feet_of(["card-02-back"]) == ["Card 2 · seed 2027 · steps 3 · shape both"]
+    expect sides(["01", "02"], "plain") == sides(["01", "02"])
+    expect foot_of(saved("card-02-back")) == "Card 2 · seed 2027 · steps 3 · shape both"
   })
 }
 
 test "--first only renumbers dealt cards, which still start with a square" with scenarios {
-  (first, names) = each((2, ["02", "03"]), (7, ["07", "08"]), (99, ["099", "100"]))
+  (first, numbers) = each((2, ["02", "03"]), (7, ["07", "08"]), (99, ["099", "100"]))
   with_tool(() => {
     expect run_command("--count 2 --seed 2027 -o plain").exit_code == 0
     ran = run_command("--count 2 --seed 2027 --lines --first {first}")
     renumbered =
       key_for_2027.replace("Card 2:", "Card {first + 1}:").replace("Card 1:", "Card {first}:")
     expect ran.exit_code == 0 and ran.stdout == "Seed 2027\n\n{renumbered}"
-    for index, plain in saved("plain", 2) {
-      name = "card-{names[index / 2]}-{if index % 2 == 0 { "front" } else { "back" }}"
+    moved = sides(numbers)
+    for index, plain in sides(["01", "02"], "plain") {
       foot = "Card {first + index / 2} · seed 2027 · steps 3 · shape both · first {first}"
-      expect read_file("cards/{name}.svg") == plain.replace(foot_of(plain), foot)
+      expect moved[index] == plain.replace(foot_of(plain), foot)
     }
 
-    expect read_file("cards/card-01-back.svg") is none
+    expect not is_saved("card-01-back")
   })
 }
 
@@ -127,6 +129,6 @@ test "with --first, a refusal still gives the line of my file" with scenarios {
         stderr: "shaded: line 2: there's no region 5, only 1 to 4\n",
       }
 
-    expect read_file("cards/card-40-back.svg") is none
+    expect not is_saved("card-40-back")
   })
 }

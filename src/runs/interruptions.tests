@@ -1,21 +1,22 @@
 // No front gets another card's answer if a run fails, is stopped or meets another run.
 import server/scenarios { run_command, write_file }
-import /src/main { foot_of, run_figures, saved, with_tool }
+import /src/main { foot_of, run_figures, saved, sides, with_tool }
 
 // Whether any answer on the first card's back is the answer to its front.
 fn is_safe_to_print() -> Bool {
-  [front_side, back_side] = saved("cards", 1) else panic("a card has two sides")
+  front_side = saved("card-01-front")
+  back_side = saved("card-01-back")
   not back_side.contains("is shaded") or foot_of(back_side) == foot_of(front_side)
 }
 
 test "a back that can't be replaced isn't left with a new front" with scenarios {
   with_tool(() => {
     expect run_command("-n 1 --seed 4").exit_code == 0
-    before = saved("cards", 1)
+    before = sides(["01"])
     scenarios.main_host().edit_disk(disk => disk.denied = ["cards/card-01-back.svg"])
     expect run_command("-n 1 --seed 5").exit_code == 3
     scenarios.main_host().edit_disk(disk => disk.denied = [])
-    expect saved("cards", 1).map(side => foot_of(side)) == before.map(side => foot_of(side))
+    expect sides(["01"]).map(side => foot_of(side)) == before.map(side => foot_of(side))
   })
 }
 
@@ -27,7 +28,7 @@ test "however a run is stopped, no front has another card's answer on its back" 
 
     // Running it again finishes the card.
     if ran.exit_code != 0 { expect run_command("-n 1 --seed 5 --steps 1").exit_code == 0 }
-    expect saved("cards", 1).all(side => side.contains("is shaded") and side.contains("seed 5"))
+    expect sides(["01"]).all(side => side.contains("is shaded") and side.contains("seed 5"))
   })
 }
 

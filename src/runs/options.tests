@@ -1,6 +1,6 @@
 // What the options mean by default, and which are refused.
-import server/scenarios { read_file, run_command, write_file }
-import /src/main { run_figures, with_tool }
+import server/scenarios { run_command, write_file }
+import /src/main { is_saved, run_figures, with_tool }
 
 fn headings(key_text: Str) -> List<Text> {
   key_text.lines().filter(line => line.starts_with("Card ")).map(line => "{line}")
@@ -62,7 +62,7 @@ test "an option that's given twice is refused by name" with scenarios {
     ran = run_command(arguments)
     expect ran.exit_code == 2 and ran.stdout == ""
     expect ran.stderr.starts_with("shaded: {name} was given twice")
-    expect read_file("cards/card-01-back.svg") is none
+    expect not is_saved("card-01-back")
   })
 }
 
@@ -75,6 +75,6 @@ test "--figures needs a file that can be read, and no options for dealing" with 
       expect ran.exit_code == 2 and ran.stdout == "" and ran.stderr.contains(name)
     }
 
-    expect read_file("cards/card-01-back.svg") is none
+    expect not is_saved("card-01-back")
   })
 }
