@@ -30,32 +30,6 @@ pub fn foot_of(side: Str) -> Text {
 // A side of a card without its foot.
 pub fn above_foot(side: Str) -> Text { side.replace(foot_of(side), "") }
 
-pub const key_for_2027 = """
-  Card 1: 1/5 of the square is shaded.
-    Figure: square A-BC1/2 AB1/2-D B-CD1/2 C-DA1/2 shade 1 3 7 9
-    1. Divide the square into 20 identical triangles.
-    2. Count them: 4 of the 20 are shaded.
-       4/20 = 1/5
-
-  Card 2: 1/4 of the hexagon is shaded.
-    Figure: hexagon AB2/3-D B-E shade 1
-    1. These two triangles are similar. Their bases are 3 to 1, so their heights are too.
-       height = 3/4
-    2. Start with a triangle with base 1 and height 3/4.
-       1/3 × 1 × 3/4 = 1/4
-
-
-  """
-
-pub const four_triangles = """
-    1. These two triangles are similar. Their bases are 1 to 1, so their heights are too.
-       height = 1/2
-    2. From the whole, take away 4 triangles, each with base 1/2 and height 1/2.
-       4 × 1/2 × 1/2 × 1/2 = 1/2
-       1 − 1/2 = 1/2
-
-  """
-
 test padded {
   1, 1, 1                     => "01"
   1, 1, 99                    => "01"

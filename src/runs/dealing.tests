@@ -1,6 +1,7 @@
 // What a seed deals.
 import server/scenarios { run_command }
-import /src/main { above_foot, four_triangles, key_for_2027, run_figures, sides, with_tool }
+import /src/main { above_foot, run_figures, sides, with_tool }
+import ./entries
 
 test "the seed that's printed makes the same cards again, even a year later" with scenarios {
   with_tool(() => {
@@ -15,7 +16,7 @@ test "the seed that's printed makes the same cards again, even a year later" wit
 test "--lines gives each dealt card's line, and changes nothing else" with scenarios {
   with_tool(() => {
     ran = run_command("--count 2 --seed 2027 --lines")
-    expect ran.exit_code == 0 and ran.stdout == "Seed 2027\n\n{key_for_2027}"
+    expect ran.exit_code == 0 and ran.stdout == "Seed 2027\n\n{entries.dealt_by_2027_with_lines(1)}"
     expect run_command("--count 2 --seed 2027 -o plain").stdout.lines()
       == ran.stdout.lines().filter(line => not line.starts_with("  Figure: "))
     expect sides(["01", "02"], "plain") == sides(["01", "02"])
@@ -29,7 +30,8 @@ test "the lines of dealt cards make those cards again, with no seed" with scenar
       "square A-BC1/2 AB1/2-D B-CD1/2 C-DA1/2 shade 1 3 7 9\nhexagon AB2/3-D B-E shade 1\n",
       "--lines",
     )
-    expect ran.exit_code == 0 and ran.stdout == key_for_2027 and ran.stderr == ""
+    expect ran.exit_code == 0 and ran.stdout == entries.dealt_by_2027_with_lines(1)
+    expect ran.stderr == ""
     expect sides(["01", "02"]).map(side => above_foot(side))
       == sides(["01", "02"], "dealt").map(side => above_foot(side))
     expect not sides(["01", "02"]).any(side => side.contains("seed"))
@@ -38,11 +40,8 @@ test "the lines of dealt cards make those cards again, with no seed" with scenar
 
 test "a dealt card's triangles go together too, and it's still the same puzzle" with scenarios {
   with_tool(() => {
-    expect run_command("--seed 113 -n 3 --lines").stdout.ends_with("""
-      Card 3: 1/2 of the square is shaded.
-        Figure: square A-CD1/2 AB1/2-BC1/2 AB1/2-D BC1/2-CD1/2 shade 3 4
-      {four_triangles}
-
-      """)
+    line = "square A-CD1/2 AB1/2-BC1/2 AB1/2-D BC1/2-CD1/2 shade 3 4"
+    printed = run_command("--seed 113 -n 3 --lines").stdout
+    expect printed.ends_with(entries.half_by_four_triangles(3, line))
   })
 }

@@ -1,6 +1,7 @@
 // The cards, maps and refusals that --figures gives.
 import server/scenarios { run_command, write_file }
-import /src/main { four_triangles, is_saved, run_figures, with_tool }
+import /src/main { is_saved, run_figures, with_tool }
+import ./entries
 
 test "my own lines are given back in their standard form" with scenarios {
   with_tool(() => {
@@ -8,19 +9,16 @@ test "my own lines are given back in their standard form" with scenarios {
       + " shade 7 1 4\nsquare CB3/4-A shade 2\n"
     ran = run_figures(text, "--lines")
     expect ran.exit_code == 0
-    expect ran.stdout == """
-      Card 1: 3/16 of the square is shaded.
-        Figure: square A-C AB1/2-BC1/2 AB1/2-CD1/2 AB1/2-DA1/2 B-D BC1/2-CD1/2 BC1/2-DA1/2 CD1/2-DA1/2 shade 1 4 7
-        1. Divide the square into 16 identical triangles.
-        2. Count them: 3 of the 16 are shaded.
-
-      Card 2: 1/8 of the square is shaded.
-        Figure: square A-BC1/4 shade 2
-        1. Start with a triangle with base 1 and height 1/4.
-           1/2 × 1 × 1/4 = 1/8
+    expect ran.stdout
+      == """
+        Card 1: 3/16 of the square is shaded.
+          Figure: square A-C AB1/2-BC1/2 AB1/2-CD1/2 AB1/2-DA1/2 B-D BC1/2-CD1/2 BC1/2-DA1/2 CD1/2-DA1/2 shade 1 4 7
+          1. Divide the square into 16 identical triangles.
+          2. Count them: 3 of the 16 are shaded.
 
 
-      """
+        """
+        + entries.marked_eighth(2, "square A-BC1/4 shade 2")
   })
 }
 
@@ -32,9 +30,7 @@ test "triangles with the same base and height go together, however each height i
       "--steps 2",
     )
     expect ran.exit_code == 0
-    expect ran.stdout == """
-      Card 1: 1/2 of the square is shaded.
-      {four_triangles}
+    expect ran.stdout == entries.half_by_four_triangles(1) + """
       Map 2: the square has 5 regions.
         Region 1: 1/8, 2 steps
         Region 2: 1/2, 3 steps
@@ -77,12 +73,7 @@ test "a figure with no shading is saved as a map, and numbered along with the ca
       square A-C B-CD1/2 shade 1 4
       """)
     expect ran.exit_code == 0
-    expect ran.stdout == """
-      Card 1: 1/5 of the square is shaded.
-        1. Divide the square into 20 identical triangles.
-        2. Count them: 4 of the 20 are shaded.
-           4/20 = 1/5
-
+    expect ran.stdout == entries.counted_fifth(1) + """
       Map 2: the hexagon has 7 regions.
         Region 1: 1/18, 2 steps
         Region 2: 5/18, 4 steps
@@ -112,24 +103,22 @@ test "a map is never refused for want of an explanation" with scenarios {
   with_tool(() => {
     ran = run_figures("square A-BC1/3 B-CD1/3 C-DA1/3 D-AB1/3\nsquare A-BC1/2\n", "--steps 1")
     expect ran.exit_code == 0
-    expect ran.stdout == """
-      Map 1: the square has 9 regions.
-        Region 1: 1/60, no explanation
-        Region 2: 2/15, no explanation
-        Region 3: 1/60, no explanation
-        Region 4: 2/15, no explanation
-        Region 5: 2/5, no explanation
-        Region 6: 2/15, no explanation
-        Region 7: 1/60, no explanation
-        Region 8: 2/15, no explanation
-        Region 9: 1/60, no explanation
-
-      Map 2: the square has 2 regions.
-        Region 1: 3/4, 1 step
-        Region 2: 1/4, 1 step
+    expect ran.stdout
+      == """
+        Map 1: the square has 9 regions.
+          Region 1: 1/60, no explanation
+          Region 2: 2/15, no explanation
+          Region 3: 1/60, no explanation
+          Region 4: 2/15, no explanation
+          Region 5: 2/5, no explanation
+          Region 6: 2/15, no explanation
+          Region 7: 1/60, no explanation
+          Region 8: 2/15, no explanation
+          Region 9: 1/60, no explanation
 
 
-      """
+        """
+        + entries.two_region_map(2)
   })
 }
 

@@ -1,6 +1,7 @@
 // How --first numbers the key, the files and the feet.
 import server/scenarios { run_command }
-import /src/main { foot_of, is_saved, key_for_2027, run_figures, saved, sides, with_tool }
+import /src/main { foot_of, is_saved, run_figures, saved, sides, with_tool }
+import ./entries
 
 // How the foot of each of these files begins.
 fn numbers_on(names: [Str]) -> List<Text> {
@@ -10,9 +11,7 @@ fn numbers_on(names: [Str]) -> List<Text> {
 test "--first 1 changes nothing" with scenarios {
   with_tool(() => {
     ran = run_command("--count 2 --seed 2027 --first 1")
-    expect ran.exit_code == 0
-      and ran.stdout.lines()
-        == "Seed 2027\n\n{key_for_2027}".lines().filter(line => not line.starts_with("  Figure: "))
+    expect ran.exit_code == 0 and ran.stdout == "Seed 2027\n\n{entries.dealt_by_2027(1)}"
     expect run_command("--count 2 --seed 2027 -o plain") == ran
     expect sides(["01", "02"], "plain") == sides(["01", "02"])
     expect foot_of(saved("card-02-back")) == "Card 2 · seed 2027 · steps 3 · shape both"
@@ -24,8 +23,7 @@ test "--first only renumbers dealt cards, which still start with a square" with 
   with_tool(() => {
     expect run_command("--count 2 --seed 2027 -o plain").exit_code == 0
     ran = run_command("--count 2 --seed 2027 --lines --first {first}")
-    renumbered =
-      key_for_2027.replace("Card 2:", "Card {first + 1}:").replace("Card 1:", "Card {first}:")
+    renumbered = entries.dealt_by_2027_with_lines(first)
     expect ran.exit_code == 0 and ran.stdout == "Seed 2027\n\n{renumbered}"
     moved = sides(numbers)
     for index, plain in sides(["01", "02"], "plain") {
@@ -51,16 +49,7 @@ test "--first numbers my own cards and maps together" with scenarios {
       "--first 7",
     )
     expect ran.exit_code == 0
-    expect ran.stdout == """
-      Card 7: 1/5 of the square is shaded.
-        1. Divide the square into 20 identical triangles.
-        2. Count them: 4 of the 20 are shaded.
-           4/20 = 1/5
-
-      Map 8: the square has 2 regions.
-        Region 1: 3/4, 1 step
-        Region 2: 1/4, 1 step
-
+    expect ran.stdout == entries.counted_fifth(7) + entries.two_region_map(8) + """
       Card 9: 1/3 of the square is shaded.
         1. These two triangles are similar. Their bases are 2 to 1, so their heights are too.
            height = 2/3
@@ -79,23 +68,8 @@ test "my own file names have as many digits as the last number" with scenarios {
     text = "square A-BC1/4 shade 2\nhexagon AB2/3-D B-E shade 1\nsquare A-BC1/2\n"
     ran = run_figures(text, "--first 99")
     expect ran.exit_code == 0
-    expect ran.stdout == """
-      Card 99: 1/8 of the square is shaded.
-        1. Start with a triangle with base 1 and height 1/4.
-           1/2 × 1 × 1/4 = 1/8
-
-      Card 100: 1/4 of the hexagon is shaded.
-        1. These two triangles are similar. Their bases are 3 to 1, so their heights are too.
-           height = 3/4
-        2. Start with a triangle with base 1 and height 3/4.
-           1/3 × 1 × 3/4 = 1/4
-
-      Map 101: the square has 2 regions.
-        Region 1: 3/4, 1 step
-        Region 2: 1/4, 1 step
-
-
-      """
+    expect ran.stdout
+      == entries.marked_eighth(99) + entries.bow_tie_quarter(100) + entries.two_region_map(101)
     expect numbers_on(["card-099-front", "card-100-back", "map-101"])
       == ["Card 99", "Card 100", "Map 101"]
   })
@@ -105,18 +79,8 @@ test "the numbers go on past 9999" with scenarios {
   with_tool(() => {
     ran = run_figures("square BC1/2-A\nsquare CB3/4-A shade 2\n", "--first 9999 --lines")
     expect ran.exit_code == 0
-    expect ran.stdout == """
-      Map 9999: the square has 2 regions.
-        Region 1: 3/4, 1 step
-        Region 2: 1/4, 1 step
-
-      Card 10000: 1/8 of the square is shaded.
-        Figure: square A-BC1/4 shade 2
-        1. Start with a triangle with base 1 and height 1/4.
-           1/2 × 1 × 1/4 = 1/8
-
-
-      """
+    expect ran.stdout
+      == entries.two_region_map(9999) + entries.marked_eighth(10000, "square A-BC1/4 shade 2")
     expect numbers_on(["map-09999", "card-10000-front"]) == ["Map 9999", "Card 10000"]
   })
 }
