@@ -45,3 +45,27 @@ test "a dealt card's triangles go together too, and it's still the same puzzle" 
     expect printed.ends_with(entries.half_by_four_triangles(3, line))
   })
 }
+
+test "a negative seed deals too" with scenarios {
+  with_tool(() => {
+    ran = run_command("-n 2 --shape hexagon --steps 1 --seed -7 --lines")
+    expect ran.exit_code == 0
+    expect ran.stdout == """
+      Seed -7
+
+      Card 1: 1/2 of the hexagon is shaded.
+        Figure: hexagon A-BC1/2 BC1/2-F C-EF1/2 D-EF1/2 shade 1 3 5
+        1. From the whole, take away 2 triangles, each with base 1 and height 3/4.
+           2 × 1/3 × 1 × 3/4 = 1/2
+           1 − 1/2 = 1/2
+
+      Card 2: 2/3 of the hexagon is shaded.
+        Figure: hexagon B-FA1/3 BC1/3-D DE1/3-F shade 3
+        1. From the whole, take away 3 triangles, each with base 1 and height 1/3.
+           3 × 1/3 × 1 × 1/3 = 1/3
+           1 − 1/3 = 2/3
+
+
+      """
+  })
+}

@@ -22,6 +22,53 @@ test "my own lines are given back in their standard form" with scenarios {
   })
 }
 
+test "a strip, a half and like triangles each take one step" with scenarios {
+  with_tool(() => {
+    text = "square AB1/3-CD1/2 shade 2\nhexagon A-D shade 1\nhexagon A-C C-E A-E shade 3\n"
+    ran = run_figures(text, "--steps 1")
+    expect ran.exit_code == 0
+    expect ran.stdout == """
+      Card 1: 7/12 of the square is shaded.
+        1. Start with a strip with ends 2/3 and 1/2.
+           1/2 × ( 2/3 + 1/2 ) = 7/12
+
+      Card 2: 1/2 of the hexagon is shaded.
+        1. Start with half of the pie, on one side of a cut through the center.
+
+      Card 3: 1/2 of the hexagon is shaded.
+        1. From the whole, take away 3 triangles, each with base 1 and height 1/2.
+           3 × 1/3 × 1 × 1/2 = 1/2
+           1 − 1/2 = 1/2
+
+
+      """
+  })
+}
+
+test "a height is found once, however many steps use it" with scenarios {
+  with_tool(() => {
+    ran = run_figures("square A-CD1/2 AB1/2-C B-D shade 2 3\n", "--steps 99")
+    expect ran.exit_code == 0
+    expect ran.stdout == """
+      Card 1: 5/12 of the square is shaded.
+        1. Start with half of the pie, on one side of a cut through the center.
+        2. These two triangles are similar. Their bases are 2 to 1, so their heights are too.
+           height = 2/3
+        3. Take away a triangle with base 1 and height 2/3.
+           1/2 × 1 × 2/3 = 1/3
+           1/2 − 1/3 = 1/6
+        4. Add a triangle with base 1 and height 2/3.
+           1/2 × 1 × 2/3 = 1/3
+           1/6 + 1/3 = 1/2
+        5. Take away a triangle with base 1/2 and height 1/3.
+           1/2 × 1/2 × 1/3 = 1/12
+           1/2 − 1/12 = 5/12
+
+
+      """
+  })
+}
+
 test "triangles with the same base and height go together, however each height is known"
     with scenarios {
   with_tool(() => {
@@ -122,6 +169,26 @@ test "a map is never refused for want of an explanation" with scenarios {
   })
 }
 
+test "a file may have tabs, indents, CR LF and no last line end" with scenarios {
+  with_tool(() => {
+    text = "\u{feff}  # Friday\r\n\tsquare\tCB1/2-A   shade 2\r\n \t\r\nhexagon DE1/2-A"
+    ran = run_figures(text, "--lines")
+    expect ran.exit_code == 0
+    expect ran.stdout == """
+      Card 1: 1/4 of the square is shaded.
+        Figure: square A-BC1/2 shade 2
+        1. Start with a triangle with base 1 and height 1/2.
+           1/2 × 1 × 1/2 = 1/4
+
+      Map 2: the hexagon has 2 regions.
+        Region 1: 1/3, no explanation
+        Region 2: 2/3, no explanation
+
+
+      """
+  })
+}
+
 test "a byte-order mark is skipped, and a stray byte only matters in a figure" with scenarios {
   with_tool(() => {
     expect run_figures("\u{feff}square A-C shade 1\r\n").exit_code == 0
@@ -152,5 +219,19 @@ test "a refusal saves and prints nothing, and a wrong line outranks one that's u
     }
 
     expect run_figures(good + long, "--steps 4").exit_code == 0
+  })
+}
+
+test "a card that would need an added line has no explanation" with scenarios {
+  with_tool(() => {
+    line = "hexagon A-DE1/2 shade 1\n"
+    unexplained = "shaded: line 1: no explanation\n"
+    expect run_figures(line, "--steps 6")
+      == scenarios.CommandResult { exit_code: 1, stderr: unexplained }
+
+    // A wrong line outranks that too.
+    inexact = "shaded: line 2: a crossing can't be worked out exactly\n"
+    expect run_figures(line + "square A-BC1/4 B-CD1/4\n")
+      == scenarios.CommandResult { exit_code: 2, stderr: unexplained + inexact }
   })
 }

@@ -29,7 +29,7 @@ test "a smaller run replaces the first cards, and leaves the rest" with scenario
 test "a folder that can't be made is reported" with scenarios {
   with_tool(() => {
     write_file("notes", "mine")
-    ran = run_command("-o notes")
+    ran = run_command(each("-o notes", "--seed 1 -o notes"))
     expect ran.exit_code == 3 and ran.stdout == "" and ran.stderr.contains("notes")
     expect read_file("notes") == "mine"
   })
