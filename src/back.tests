@@ -1,4 +1,5 @@
 import ./deck { Dealer }
+import ./numbering
 import ./pie { Pie }
 import ./regions
 import ./samples
@@ -40,9 +41,9 @@ fn numbers_in(element: Str, attribute: Str) -> List<F64> {
 
 test "a height that falls outside a hexagon stops short of the caption" {
   // The middle one of these regions stands on the second side, and leans far over its end.
-  fan = samples.sliced(:hexagon, [(0, 15), (0, 18)])
-  leaning = fan.regions.find_where(region => region.edges().has(Pie.hexagon.stretch(15, 3)))
-  drawn = draw(samples.puzzle_of(fan, regions.only(leaning else panic("no such region"))), "Card 1")
+  fan = samples.sliced("hexagon A-BC1/4 A-BC1/2")
+  leaning = regions.only(numbering.order(fan)[1])
+  drawn = draw(samples.puzzle_of(fan, leaning), "Card 1")
   [_, _, _, foot] = numbers_in(elements(drawn, "height")[0], "points") else panic("not a line")
   words = elements(drawn, "words")[0]
   expect foot < numbers_in(words, "y")[0] - numbers_in(words, "font-size")[0]
@@ -50,7 +51,7 @@ test "a height that falls outside a hexagon stops short of the caption" {
 
 test "the label of a height along the rim hides none of the dots that give it" {
   // Each corner that's cut off is one quarter of a side by two.
-  tilted = samples.sliced(:square, [(3, 42), (6, 15), (18, 27), (30, 39)])
+  tilted = samples.sliced("square AB1/4-DA1/2 AB1/2-BC1/4 BC1/2-CD1/4 CD1/2-DA1/4")
   drawn = draw(samples.puzzle_of(tilted, samples.middle(tilted)), "Card 1")
   [x1, y1, x2, y2] = numbers_in(elements(drawn, "patch")[0], "points") else panic("not a line")
   label = Spot { x: x1, y: y1 }.midway_to(Spot { x: x2, y: y2 })

@@ -27,7 +27,7 @@ test "the check refuses triangles that are missing, doubled, unequal or across a
   expect not is_tiling(triangles, samples.pink_triangle())
 
   // These four are triangles with the same area, but they have two shapes.
-  fan = samples.sliced(:square, [(0, 18), (0, 24), (0, 30)])
+  fan = samples.sliced("square A-BC1/2 A-C A-CD1/2")
   expect not is_tiling(fan.regions, fan)
 }
 
@@ -48,7 +48,7 @@ test "the check refuses a plan with a wrong measure, a wrong move or a wrong end
 }
 
 test "the check refuses wrong measures that have the right product" {
-  sliced = samples.sliced(:square, [(0, 18)])
+  sliced = samples.sliced("square A-BC1/2")
   bottom = samples.bottom(sliced)
   quarter = Fraction(1, 4)
   var plan = Planner(sliced, 1).plan_for(bottom) else panic("no plan")
@@ -60,7 +60,7 @@ test "the check refuses wrong measures that have the right product" {
 }
 
 test "the check refuses a plan whose pieces aren't the regions that it counts" {
-  diamond = samples.sliced(:square, [(6, 18), (18, 30), (30, 42), (42, 6)])
+  diamond = samples.diamond()
   middle = samples.middle(diamond)
   half = Fraction(1, 2)
   plan = Planner(diamond, 1).plan_for(middle) else panic("no plan")
@@ -79,10 +79,10 @@ test "the check refuses a plan whose pieces aren't the regions that it counts" {
 }
 
 test "the check refuses a piece that has its measures, but isn't cut out" {
-  found = pieces.find(samples.sliced(:square, [(12, 42)]))
+  found = pieces.find(samples.sliced("square B-DA1/2"))
   piece =
     found.first_where(each_piece => each_piece.measure is :triangle(_, _)) else panic("no triangle")
-  uncut = samples.sliced(:square, [(0, 18), (30, 42)])
+  uncut = samples.sliced("square A-BC1/2 CD1/2-DA1/2")
   inside = uncut.regions_inside(piece.shape)
   group = plans.Group { measure: piece.measure, pieces: [piece], regions: inside }
   expect ruler.confirms(uncut.figure, piece, piece.measure)
@@ -90,7 +90,7 @@ test "the check refuses a piece that has its measures, but isn't cut out" {
 }
 
 test "the check lets a marked triangle join a bow tie, but only after its height is found" {
-  sliced = samples.sliced(:square, [(6, 18), (6, 42), (18, 36), (24, 42)])
+  sliced = samples.sliced("square AB1/2-BC1/2 AB1/2-DA1/2 BC1/2-D C-DA1/2")
   half = Fraction(1, 2)
   easy = pieces.find(sliced)
   tied = easy.first_where(piece => piece.measure == :bow_tie(half, half)) else panic("no bow tie")
@@ -112,12 +112,12 @@ test "the check lets a marked triangle join a bow tie, but only after its height
 }
 
 test "the shortest explanation is given, and counting wins a tie" {
-  diamond = samples.sliced(:square, [(6, 18), (18, 30), (30, 42), (42, 6)])
+  diamond = samples.diamond()
   expect tiling.find(diamond) is not none
   expect explained(diamond, samples.middle(diamond)).step_count() == 1
 
   // A half less a corner takes two steps, as counting does.
-  sliced = samples.sliced(:square, [(0, 24), (6, 18)])
+  sliced = samples.sliced("square A-C AB1/2-BC1/2")
   band = sliced.regions.find_where(region => region.area() * 8 == sliced.figure.pie.area() * 3)
   shaded = regions.only(band else panic("no band"))
   expect Planner(sliced, 6).plan_for(shaded)?.step_count() == 2

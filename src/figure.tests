@@ -1,9 +1,7 @@
-fn square_with(ends: [(Int, Int)]) -> Figure {
-  Figure { pie: :square, cuts: ends.map(((from, to)) => Cut { from, to }) }
-}
+import ./samples
 
 test "a side has no more marks than its cuts need" {
-  figure = square_with([(0, 18), (4, 33)])
+  figure = samples.figure_of("square A-BC1/2 AB1/3-CD3/4")
   expect figure.marks() == [0, 4, 8, 12, 18, 24, 27, 30, 33, 36]
   expect List.filled_by(4, side => figure.ticks(side)) == [3, 2, 4, 1]
   expect figure.spans().map(span => span.ticks) == [3, 3, 3, 2, 2, 4, 4, 4, 4, 1]
@@ -17,8 +15,9 @@ test "a cut can't run along a side" {
 }
 
 test "a turned or flipped figure is the same figure" {
-  expect square_with([(0, 18)]).standard_cuts() == square_with([(12, 42)]).standard_cuts()
-  expect square_with([(0, 18)]).standard_cuts() != square_with([(0, 16)]).standard_cuts()
+  standard = samples.figure_of("square A-BC1/2").standard_cuts()
+  expect samples.figure_of("square B-DA1/2").standard_cuts() == standard
+  expect samples.figure_of("square A-BC1/3").standard_cuts() != standard
 }
 
 test "two sides have the same ticks just when their lengths are equal" (

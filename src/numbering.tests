@@ -13,11 +13,11 @@ test "the highest region comes first" {
 }
 
 test "of two at one height, the left comes first, however many corners they have" {
-  expect shares(samples.sliced(:square, [(3, 33)])) == ["1/4", "3/4"]
+  expect shares(samples.sliced("square AB1/4-CD3/4")) == ["1/4", "3/4"]
 
   // The middles of the triangle on the left and the pentagon are both halfway up.
-  expect shares(samples.sliced(:hexagon, [(0, 48)])) == ["1/6", "5/6"]
-  expect shares(samples.sliced(:hexagon, [(12, 36)])) == ["5/6", "1/6"]
+  expect shares(samples.sliced("hexagon A-E")) == ["1/6", "5/6"]
+  expect shares(samples.sliced("hexagon B-D")) == ["5/6", "1/6"]
 }
 
 test "a region has the same number in whatever order the cuts come" (

@@ -11,13 +11,13 @@ test "the pink triangle is half of a bow tie" {
 }
 
 test "a hexagon's corner can stand on either of its sides" {
-  sliced = samples.sliced(:hexagon, [(0, 18)])
+  sliced = samples.sliced("hexagon A-BC1/2")
   expect find(sliced).map(piece => piece.measure)
     == [:triangle(Fraction(1, 1), Fraction(1, 4)), :triangle(Fraction(1, 2), Fraction(1, 2))]
 }
 
 test "a cut across a square leaves two strips" {
-  shares = find(samples.sliced(:square, [(4, 30)])).map(piece => "{piece.measure.share(:square)}")
+  shares = find(samples.sliced("square AB1/3-CD1/2")).map(piece => "{piece.measure.share(:square)}")
   expect Set.of(shares) == Set.of(["5/12", "7/12"])
 }
 

@@ -7,14 +7,14 @@ fn outcome(sliced: SlicedPie, plan: Plan) -> Tally {
 }
 
 test "four equal corners come off in one step" {
-  diamond = samples.sliced(:square, [(6, 18), (18, 30), (30, 42), (42, 6)])
+  diamond = samples.diamond()
   plan = Planner(diamond, 1).plan_for(samples.middle(diamond)) else panic("no plan")
   expect plan.moves.map(move => (move.is_removal, move.group.pieces.size)) == [(true, 4)]
   expect outcome(diamond, plan).share == Fraction(1, 2)
 }
 
 test "three different corners take three steps" {
-  sliced = samples.sliced(:square, [(0, 18), (18, 32), (32, 0)])
+  sliced = samples.sliced("square A-BC1/2 A-CD2/3 BC1/2-CD2/3")
   expect Planner(sliced, 2).plan_for(samples.middle(sliced)) is none
   plan = Planner(sliced, 3).plan_for(samples.middle(sliced)) else panic("no plan")
   expect plan.step_count() == 3 and outcome(sliced, plan).share == Fraction(5, 12)

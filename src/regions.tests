@@ -16,22 +16,20 @@ test "the classic figures have their known answers" {
 }
 
 test "three cuts through one point leave six regions" {
-  pie = samples.sliced(:hexagon, [(0, 36), (12, 48), (24, 60)])
+  pie = samples.sliced("hexagon A-D B-E C-F")
   expect pie.regions.size == 6 and pie.common_denominator() == 6
 }
 
 test "a figure whose cuts cross at seventeenths is refused" {
-  expect slice(Figure { pie: :square, cuts: [cut(0, 15), cut(12, 27)] }) is none
+  expect slice(samples.figure_of("square A-BC1/4 B-CD1/4")) is none
 }
-
-fn cut(from: Int, to: Int) -> figure.Cut { figure.Cut { from, to } }
 
 test "the regions are convex, uncut, apart from each other and one whole" (
   pie: Pie,
   ends: List<(u8, u8)>,
 ) {
   sliced = samples.arbitrary(pie, ends) else return
-  lines = sliced.figure.cuts.map(each_cut => each_cut.line(pie))
+  lines = sliced.figure.cuts.map(cut => cut.line(pie))
   expect sliced.share(sliced.everything()) == Fraction(1, 1)
   for index, region in sliced.regions {
     expect region.area() > 0 and region.covers(region) and pie.outline().covers(region)

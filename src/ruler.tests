@@ -15,7 +15,7 @@ test "every piece that the search finds is confirmed" (pie: Pie, ends: List<(u8,
 }
 
 test "a triangle is refused with its base and height swapped, or with either one wrong" {
-  sliced = samples.sliced(:square, [(0, 18)])
+  sliced = samples.sliced("square A-BC1/2")
   piece = piece_with(sliced, :triangle(one, half))
   expect confirms(sliced.figure, piece, piece.measure)
   wrong = each(Measure.triangle(half, one), :triangle(half, half), :triangle(one, one), :half)
@@ -23,7 +23,7 @@ test "a triangle is refused with its base and height swapped, or with either one
 }
 
 test "a strip is refused with other ends that have the same sum, or with either one wrong" {
-  sliced = samples.sliced(:square, [(4, 30)])
+  sliced = samples.sliced("square AB1/3-CD1/2")
   piece = piece_with(sliced, :strip(third, half))
   expect confirms(sliced.figure, piece, piece.measure)
   wrong = each(Measure.strip(half, third), :strip(half, half), :strip(third, third))
@@ -36,18 +36,18 @@ test "true measures are refused if the marks don't give them" {
   piece = piece_with(pink, :bow_tie(one, half))
   expect not confirms(pink.figure, piece, :triangle(one, Fraction(2, 3)))
 
-  level = samples.sliced(:square, [(0, 30), (12, 36), (20, 40)])
+  level = samples.sliced("square A-CD1/2 B-D BC2/3-DA1/3")
   expect confirms(level.figure, piece, :triangle(one, Fraction(2, 3)))
 
-  strip = piece_with(samples.sliced(:square, [(4, 30)]), :strip(third, half))
+  strip = piece_with(samples.sliced("square AB1/3-CD1/2"), :strip(third, half))
   expect not confirms(pink.figure, strip, strip.measure)
 }
 
 test "a half has to be on one side of a cut through the center" {
-  sliced = samples.sliced(:square, [(0, 24)])
+  sliced = samples.sliced("square A-C")
   piece = piece_with(sliced, :half)
   expect confirms(sliced.figure, piece, :half)
-  expect not confirms(samples.sliced(:square, [(12, 36)]).figure, piece, :half)
+  expect not confirms(samples.sliced("square B-D").figure, piece, :half)
 }
 
 test "a bow tie is refused unless its twin is similar, and tip to tip with it" {
@@ -60,7 +60,7 @@ test "a bow tie is refused unless its twin is similar, and tip to tip with it" {
   expect not confirms(figure, piece, :bow_tie(half, Fraction(1, 4)))
 
   // The last two have the right base and height.
-  leaning = Polygon { corners: [figure.pie.point_at(24), right, tip] }
+  leaning = Polygon { corners: [figure.pie.outline().corner(2), right, tip] }
   apart = Polygon { corners: [right, left, Point { x: 0, y: tip.y }] }
   others: List<Polygon?> = [none, piece.shape, leaning, apart]
   for other in others {

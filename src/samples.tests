@@ -3,25 +3,34 @@ import random
 import ./explanation { Explainer }
 import ./figure { Cut, Figure }
 import ./geometry
+import ./notation
 import ./pie { Pie }
 import ./puzzle { Puzzle }
 import ./regions { RegionSet, SlicedPie }
 
-pub fn sliced(pie: Pie, ends: [(Int, Int)]) -> SlicedPie {
-  cuts = ends.map(((a, b)) => Cut.joining(pie, a, b) else panic("not a cut"))
-  regions.slice(Figure { pie, cuts }) else panic("off the lattice")
+// Takes a line as --figures does, such as "square A-C B-CD1/2".
+pub fn figure_of(line: Str) -> Figure {
+  written = notation.read_line(line) catch e { panic("{e.reason}") }
+  written.figure
+}
+
+pub fn sliced(line: Str) -> SlicedPie {
+  regions.slice(figure_of(line)) else panic("off the lattice")
+}
+
+// The midpoints are joined in a ring, and the diamond in the middle is a half.
+pub fn diamond() -> SlicedPie {
+  sliced("square AB1/2-BC1/2 BC1/2-CD1/2 CD1/2-DA1/2 DA1/2-AB1/2")
 }
 
 // Each corner is joined to a far midpoint, and the square in the middle is a fifth.
-pub fn tilted_square() -> SlicedPie { sliced(:square, [(0, 18), (12, 30), (24, 42), (36, 6)]) }
+pub fn tilted_square() -> SlicedPie { sliced("square A-BC1/2 AB1/2-D B-CD1/2 C-DA1/2") }
 
 // A diagonal crosses a cut from a corner to the top's midpoint, and the bottom triangle is a third.
-pub fn pink_triangle() -> SlicedPie { sliced(:square, [(0, 30), (12, 36)]) }
+pub fn pink_triangle() -> SlicedPie { sliced("square A-CD1/2 B-D") }
 
 // A six-pointed star, whose inner hexagon is a third.
-pub fn star() -> SlicedPie {
-  sliced(:hexagon, [(0, 24), (24, 48), (48, 0), (12, 36), (36, 60), (60, 12)])
-}
+pub fn star() -> SlicedPie { sliced("hexagon A-C A-E B-D B-F C-E D-F") }
 
 pub fn middle(pie: SlicedPie) -> RegionSet {
   index = pie.regions.find_where(region => {

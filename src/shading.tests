@@ -14,7 +14,7 @@ test "the classic shadings are among the candidates" {
 
 test "a shading that leaves a cut idle isn't a candidate" {
   // The third cut only nips the top right corner.
-  sliced = samples.sliced(:square, [(0, 30), (12, 36), (18, 27)])
+  sliced = samples.sliced("square A-CD1/2 B-D BC1/2-CD1/4")
   expect sliced.share(samples.bottom(sliced)) == Fraction(1, 3)
   expect not candidates(sliced).has(samples.bottom(sliced))
 }

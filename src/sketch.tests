@@ -3,9 +3,9 @@ import ./samples
 expect is_legible(samples.tilted_square()) and is_legible(samples.star())
 
 test "a near miss, a side in sixths and a nearly uncut pie are passed over" {
-  expect not is_legible(samples.sliced(:square, [(0, 24), (6, 30), (16, 42)]))
-  expect not is_legible(samples.sliced(:square, [(4, 24), (6, 36), (18, 42)]))
-  expect not is_legible(samples.sliced(:square, [(0, 24)]))
+  expect not is_legible(samples.sliced("square A-C AB1/2-CD1/2 BC1/3-DA1/2"))
+  expect not is_legible(samples.sliced("square AB1/3-C AB1/2-D BC1/2-DA1/2"))
+  expect not is_legible(samples.sliced("square A-C"))
 }
 
 test "many tries give a figure, and its cuts are all different" (seed: u32, pie: Pie) {

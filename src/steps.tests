@@ -33,7 +33,7 @@ test "the pink triangle is told by its bow tie" {
 }
 
 test "a hexagon's big triangle is told by taking its corners away" {
-  sliced = samples.sliced(:hexagon, [(0, 24), (24, 48), (48, 0)])
+  sliced = samples.sliced("hexagon A-C A-E C-E")
   expect told(sliced, samples.middle(sliced)) == [
     "From the whole, take away 3 triangles, each with base 1 and height 1/2.",
     "3 × 1/3 × 1 × 1/2 = 1/2",
@@ -42,7 +42,7 @@ test "a hexagon's big triangle is told by taking its corners away" {
 }
 
 test "a strip is told by its two ends" {
-  sliced = samples.sliced(:square, [(4, 30)])
+  sliced = samples.sliced("square AB1/3-CD1/2")
   expect told(sliced, samples.middle(sliced))
     == ["Start with a strip with ends 2/3 and 1/2.", "1/2 × ( 2/3 + 1/2 ) = 7/12"]
 }

@@ -2,20 +2,20 @@ import ./samples
 
 expect find(samples.tilted_square())?.size == 20
 expect find(samples.star())?.size == 36
-expect find(samples.sliced(:hexagon, [(6, 30), (30, 54), (54, 6)]))?.size == 24
-expect find(samples.sliced(:square, [(6, 18), (18, 30), (30, 42), (42, 6)]))?.size == 8
+expect find(samples.sliced("hexagon AB1/2-CD1/2 AB1/2-EF1/2 CD1/2-EF1/2"))?.size == 24
+expect find(samples.diamond())?.size == 8
 
-expect plain_grid(samples.sliced(:hexagon, [(0, 36)]))?.size == 6
-expect plain_grid(samples.sliced(:hexagon, [(0, 36), (18, 66)]))?.size == 24
-expect plain_grid(samples.sliced(:hexagon, [(0, 36), (20, 64)]))?.size == 54
+expect plain_grid(samples.sliced("hexagon A-D"))?.size == 6
+expect plain_grid(samples.sliced("hexagon A-D BC1/2-FA1/2"))?.size == 24
+expect plain_grid(samples.sliced("hexagon A-D BC2/3-FA1/3"))?.size == 54
 
 test "a figure has no plain grid if a cut leaves it, even though the areas fit" {
-  (pie, cut) = each((Pie.hexagon, (0, 24)), (Pie.hexagon, (4, 40)), (Pie.square, (0, 24)))
-  expect plain_grid(samples.sliced(pie, [cut])) is none
+  line = each("hexagon A-C", "hexagon AB1/3-DE1/3", "square A-C")
+  expect plain_grid(samples.sliced(line)) is none
 }
 
 test "regions that share no triangle have no tiling" {
-  expect find(samples.sliced(:square, [(0, 16), (0, 32), (6, 42)])) is none
+  expect find(samples.sliced("square A-BC1/3 A-CD2/3 AB1/2-DA1/2")) is none
 }
 
 test "a tiling's triangles are identical, and fill each region" (pie: Pie, ends: List<(u8, u8)>) {
