@@ -231,7 +231,9 @@ test "every hexagon that's cut along a plain grid can be counted" {
   set_time_limit(120s)
   var choices: List<List<Cut>> = [[]]
   for cut in grid_lines(each(1, 2, 3)) {
-    choices.append(choices.filter(cuts => cuts.size < figure.max_cuts).map(cuts => cuts + [cut]))
+    choices.append(
+      choices.filter(cuts => cuts.size < figure.max_cuts_on_card).map(cuts => cuts + [cut])
+    )
   }
 
   for cuts in choices[1..] {

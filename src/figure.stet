@@ -4,8 +4,8 @@ part proofs/figure
 import ./pie { Motion, Pie, places_per_side }
 import ./geometry { Line }
 
-// No card has more cuts than this.
-pub const max_cuts = 8
+// No card or map has more cuts than this, whether it's dealt or written.
+pub const max_cuts_on_card = 8
 
 // A straight cut between two places on the rim.
 pub data Cut { from: Int, to: Int } where 0 <= from < to

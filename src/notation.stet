@@ -1,5 +1,5 @@
 // The line that stands for a figure, such as `square A-C B-CD1/2 shade 4`.
-import ./figure { Cut, Figure, max_cuts }
+import ./figure { Cut, Figure, max_cuts_on_card }
 import ./fraction { Fraction }
 import ./numbering
 import ./pie { Pie, places_per_side }
@@ -61,8 +61,8 @@ fn read_cuts(pie: Pie, words: [Str]) -> List<Cut> {
     }
   }
 
-  if not (1 <= cuts.size <= max_cuts) {
-    fail Mistake { reason: "it has {cuts.size} cuts, and needs 1 to {max_cuts}" }
+  if not (1 <= cuts.size <= max_cuts_on_card) {
+    fail Mistake { reason: "it has {cuts.size} cuts, and needs 1 to {max_cuts_on_card}" }
   }
 
   cuts.keys().sorted()

@@ -5,10 +5,11 @@ import ./figure { Figure }
 import ./fraction { Fraction }
 import ./geometry { Line, Polygon, enclosed, is_convex, is_left_of, is_within }
 
-// A set of a pie's regions, with a bit for each. Ten cuts leave at most 56.
+// A set of a pie's regions, with a bit for each.
 pub type RegionSet = u64
 
-pub const max_cuts = 10
+// Ten cuts leave at most 56 regions, and eleven could leave more than a RegionSet has bits for.
+pub const max_sliceable_cuts = 10
 
 pub fn only(region: Int) -> RegionSet { u64(1) << region }
 pub fn includes(set: RegionSet, region: Int) -> Bool { (set & only(region)) != 0 }
@@ -63,7 +64,7 @@ pub spec fn is_in(set: RegionSet, index: Int) -> Bool {
 
 // Returns none if two cuts cross off the lattice, since those regions couldn't be given exactly.
 pub fn slice(figure: Figure) -> SlicedPie? {
-  require figure.cuts.size <= max_cuts
+  require figure.cuts.size <= max_sliceable_cuts
   claim if result is some(sliced) { sliced.figure == figure }
 
   var regions: List<Polygon> = [figure.pie.outline()]

@@ -1,6 +1,6 @@
 // Draws cuts at random, and keeps the figures that would print well.
 import random { Rng }
-import ./figure { Cut, Figure, max_cuts }
+import ./figure { Cut, Figure, max_cuts_on_card }
 import ./legibility { crowded_side, has_short_edge, is_speck }
 import ./pie { Motion, Pie, places_per_side }
 import ./regions { SlicedPie }
@@ -27,7 +27,7 @@ pub fn attempt(edit rng: Rng, pie: Pie) -> SlicedPie? {
     while cuts.add(cut) { cut = cut.moved(pie, motion) }
   }
 
-  if cuts.size > max_cuts { return none }
+  if cuts.size > max_cuts_on_card { return none }
   sliced = try regions.slice(Figure { pie, cuts: cuts.keys().sorted() })
   if is_legible(sliced) { sliced } else { none }
 }
