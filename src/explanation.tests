@@ -1,4 +1,6 @@
+import ./checker
 import ./figure { Cut, Figure }
+import ./fraction { Fraction }
 import ./pie { Pie }
 import ./pieces { Piece }
 import ./samples
@@ -13,102 +15,9 @@ test "the tilted square is explained by counting, which takes two steps" {
   expect Drafter(tilted, 1).draft(middle) is none
   explanation = explained(tilted, middle)
   expect Drafter(tilted, 2).draft(middle) == explanation
-  expect explanation is :by_triangles(_) and explanation.shows(tilted, middle, Fraction(1, 5))
-  expect not explanation.shows(tilted, middle, Fraction(1, 4))
-}
-
-test "the check refuses triangles that are missing, doubled, unequal or across a cut" {
-  tilted = samples.tilted_square()
-  triangles = tiling.find(tilted) else panic("no tiling")
-  expect is_tiling(triangles, tilted)
-  expect not is_tiling([], tilted)
-  expect not is_tiling(triangles[1..], tilted)
-  expect not is_tiling(triangles[1..] + [triangles[1]], tilted)
-  expect not is_tiling(triangles, samples.pink_triangle())
-
-  // These four are triangles with the same area, but they have two shapes.
-  fan = samples.sliced("square A-BC1/2 A-C A-CD1/2")
-  expect not is_tiling(fan.regions, fan)
-}
-
-test "the check refuses a plan with a wrong measure, a wrong move or a wrong end" {
-  pink = samples.pink_triangle()
-  bottom = samples.bottom(pink)
-  third = Fraction(1, 3)
-  plan = Planner(pink, 2).plan_for(bottom) else panic("no plan")
-  shows = Explanation.by_pieces(plan).shows(pink, bottom, third)
-  expect shows and not Explanation.by_pieces(plan).shows(pink, pink.everything() ^ bottom, third)
-
-  var mismeasured = copy plan
-  mismeasured.moves[0].group.measure = :half
-  expect not Explanation.by_pieces(mismeasured).shows(pink, bottom, Fraction(1, 2))
-
-  thrice = Plan { moves: plan.moves + plan.moves + plan.moves }
-  expect not Explanation.by_pieces(thrice).shows(pink, bottom, Fraction(1, 1))
-}
-
-test "the check refuses wrong measures that have the right product" {
-  sliced = samples.sliced("square A-BC1/2")
-  bottom = samples.bottom(sliced)
-  quarter = Fraction(1, 4)
-  var plan = Planner(sliced, 1).plan_for(bottom) else panic("no plan")
-  expect Explanation.by_pieces(plan).shows(sliced, bottom, quarter)
-
-  plan.moves[0].group.measure = :triangle(Fraction(1, 2), Fraction(1, 1))
-  expect plan.moves[0].group.share(:square) == quarter
-  expect not Explanation.by_pieces(plan).shows(sliced, bottom, quarter)
-}
-
-test "the check refuses a plan whose pieces aren't the regions that it counts" {
-  diamond = samples.diamond()
-  middle = samples.middle(diamond)
-  half = Fraction(1, 2)
-  plan = Planner(diamond, 1).plan_for(middle) else panic("no plan")
-  corners = plan.moves[0].group.pieces
-  expect Explanation.by_pieces(plan).shows(diamond, middle, half)
-  expect not Explanation.by_pieces(plan).shows(diamond, middle, Fraction(1, 3))
-
-  var doubled = copy plan
-  doubled.moves[0].group.pieces = corners[..3] + [corners[0]]
-  doubled.moves[0].group.regions ^= corners[3].regions
-  expect not Explanation.by_pieces(doubled).shows(diamond, middle | corners[3].regions, half)
-
-  var short = copy plan
-  short.moves[0].group.pieces = corners[..3]
-  expect not Explanation.by_pieces(short).shows(diamond, middle, Fraction(5, 8))
-}
-
-test "the check refuses a piece that has its measures, but isn't cut out" {
-  found = pieces.find(samples.sliced("square B-DA1/2"))
-  piece =
-    found.first_where(each_piece => each_piece.measure is :triangle(_, _)) else panic("no triangle")
-  uncut = samples.sliced("square A-BC1/2 CD1/2-DA1/2")
-  inside = uncut.regions_inside(piece.shape)
-  group = plans.Group { measure: piece.measure, pieces: [piece], regions: inside }
-  expect ruler.confirms(uncut.figure, piece, piece.measure)
-  expect not is_fair(Move { group, is_removal: false }, 0, uncut)
-}
-
-test "the check lets a marked triangle join a bow tie, but only after its height is found" {
-  sliced = samples.sliced("square AB1/2-BC1/2 AB1/2-DA1/2 BC1/2-D C-DA1/2")
-  half = Fraction(1, 2)
-  easy = pieces.find(sliced)
-  tied = easy.first_where(piece => piece.measure == :bow_tie(half, half)) else panic("no bow tie")
-  marked =
-    easy.first_where(piece => piece.measure == :triangle(half, half)) else panic("no triangle")
-  group = plans.Group {
-    measure: tied.measure,
-    pieces: [tied, marked],
-    regions: tied.regions | marked.regions,
-  }
-
-  expect is_fair(Move { group, is_removal: false }, 0, sliced)
-  wrong = each(
-    plans.Group { ..group, pieces: [marked, tied] },
-    plans.Group { ..group, pieces: [marked, tied], measure: marked.measure },
-  )
-
-  expect not is_fair(Move { group: wrong, is_removal: false }, 0, sliced)
+  expect explanation is :by_triangles(_)
+    and checker.shows(explanation, tilted, middle, Fraction(1, 5))
+  expect not checker.shows(explanation, tilted, middle, Fraction(1, 4))
 }
 
 test "the shortest explanation is given, and counting wins a tie" {
@@ -191,7 +100,7 @@ test "every shading gets the fewest steps that there are, up to six" (pie: Pie, 
     expect found?.step_count() == if is_counted { 2 } else { fewest.get(shaded) }
     if found is some(explanation) {
       expect (explanation is :by_triangles(_)) == is_counted
-      expect explanation.shows(sliced, shaded, sliced.share(shaded))
+      expect checker.shows(explanation, sliced, shaded, sliced.share(shaded))
     }
   }
 }

@@ -1,4 +1,5 @@
 // A puzzle that's fit to print. This module is the only way to make one.
+import ./checker
 import ./explanation { Explanation }
 import ./fraction { Fraction }
 import ./geometry
@@ -13,7 +14,7 @@ pub type Puzzle {
   // The answer is exactly the shaded area over the pie's.
   claim @answer.numerator * geometry.enclosed(@sliced.figure.pie.outline().corners)
     == regions.area_of(@sliced.regions, @shaded) * @answer.denominator
-  claim @explanation.shows(@sliced, @shaded, @answer)
+  claim checker.shows(@explanation, @sliced, @shaded, @answer)
 
 // Returns none if the explanation is too long.
 pub fn Puzzle.within(
@@ -29,6 +30,9 @@ pub fn Puzzle.within(
 
   if explanation.step_count() > max_steps { return none }
   answer = sliced.share(shaded)
-  if not explanation.shows(sliced, shaded, answer) { panic("a search gave a false explanation") }
+  if not checker.shows(explanation, sliced, shaded, answer) {
+    panic("a search gave a false explanation")
+  }
+
   Puzzle { sliced, shaded, answer, explanation }
 }
