@@ -1,8 +1,10 @@
 // Deals puzzles one at a time, each the best of a handful, and never the same cuts twice.
 import random { Rng }
-import ./explanation { Drafter, Explanation }
+import ./explainer
+import ./explanation { Explanation }
 import ./figure { Cut }
 import ./fraction { Fraction }
+import ./frozen/drafter { Drafter }
 import ./pie { Pie }
 import ./puzzle { Puzzle }
 import ./regions { RegionSet, SlicedPie }
@@ -38,7 +40,7 @@ pub fn Dealer.deal(edit self, pie: Pie) -> Puzzle? {
   claim if result is some(dealt) { dealt.explanation.step_count() <= @max_steps }
 
   best = try @gather(pie).max_by(entry => entry.score)
-  shortest = explanation.shortened(best.sliced, best.shaded, best.draft)
+  shortest = explainer.shortened(best.sliced, best.shaded, best.draft)
   dealt = Puzzle.within(@max_steps, best.sliced, best.shaded, shortest)
     else panic("the searches keep within the steps")
   @used.add((pie, dealt.sliced.figure.standard_cuts()))

@@ -1,5 +1,6 @@
 // Makes the teacher's own figures into cards and maps, or says why they can't be.
-import ./explanation { Explainer }
+import ./explainer { Explainer }
+import ./explanation
 import ./figure { Figure }
 import ./fraction { Fraction }
 import ./legibility

@@ -1,6 +1,6 @@
 // Figures for the other tests to share. The named ones are classics, with well-known answers.
 import random
-import ./explanation { Explainer }
+import ./explainer { Explainer }
 import ./figure { Cut, Figure }
 import ./geometry
 import ./notation
