@@ -1,5 +1,6 @@
+import ./frozen/drafter { draft_planner }
 import ./pieces
-import ./plans { Group, Plan, Planner }
+import ./plans { Group, Plan }
 import ./samples
 import ./tiling
 
@@ -21,7 +22,7 @@ test "the check refuses a plan with a wrong measure, a wrong move or a wrong end
   pink = samples.pink_triangle()
   bottom = samples.bottom(pink)
   third = Fraction(1, 3)
-  plan = Planner(pink, 2).plan_for(bottom) else panic("no plan")
+  plan = draft_planner(pink, 2).plan_for(bottom) else panic("no plan")
   expect shows(:by_pieces(plan), pink, bottom, third)
   expect not shows(:by_pieces(plan), pink, pink.everything() ^ bottom, third)
 
@@ -37,7 +38,7 @@ test "the check refuses wrong measures that have the right product" {
   sliced = samples.sliced("square A-BC1/2")
   bottom = samples.bottom(sliced)
   quarter = Fraction(1, 4)
-  var plan = Planner(sliced, 1).plan_for(bottom) else panic("no plan")
+  var plan = draft_planner(sliced, 1).plan_for(bottom) else panic("no plan")
   expect shows(:by_pieces(plan), sliced, bottom, quarter)
 
   plan.moves[0].group.measure = :triangle(Fraction(1, 2), Fraction(1, 1))
@@ -49,7 +50,7 @@ test "the check refuses a plan whose pieces aren't the regions that it counts" {
   diamond = samples.diamond()
   middle = samples.middle(diamond)
   half = Fraction(1, 2)
-  plan = Planner(diamond, 1).plan_for(middle) else panic("no plan")
+  plan = draft_planner(diamond, 1).plan_for(middle) else panic("no plan")
   corners = plan.moves[0].group.pieces
   expect shows(:by_pieces(plan), diamond, middle, half)
   expect not shows(:by_pieces(plan), diamond, middle, Fraction(1, 3))

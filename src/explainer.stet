@@ -4,8 +4,10 @@
 // have been printed, so an explanation may only change to one with fewer steps.
 import ./explanation { Explanation, longest }
 import ./frozen/drafter { Drafter, steps_worth_trying }
+import ./frozen/planner { Offer, Planner }
 import ./geometry { Polygon }
-import ./plans { Planner }
+import ./pieces { Measure, Piece }
+import ./plans { have_same_bases }
 import ./regions { RegionSet, SlicedPie }
 import ./tiling
 
@@ -31,7 +33,7 @@ type Reviser { grid: List<Polygon>?, planners: List<Planner> }
 
 fn Reviser.new(sliced: SlicedPie, max_steps: Int) -> Reviser {
   grid = if max_steps >= 2 { tiling.plain_grid(sliced) } else { none }
-  Reviser { grid, planners: plans.planners_with_heights(sliced, max_steps) }
+  Reviser { grid, planners: planners_with_heights(sliced, max_steps) }
 }
 
 // A draft wins a tie, since cards have been printed with it. After that, counting does.
@@ -48,4 +50,34 @@ fn Reviser.revise(self, shaded: RegionSet, draft: Explanation?) -> Explanation? 
   }
 
   found.min_by(explanation => explanation.step_count())
+}
+
+// Searches once for each choice of heights to find, with the steps that are left. Among them, these
+// have a shortest plan for every set whose shortest plans all need a bow tie.
+fn planners_with_heights(sliced: SlicedPie, max_steps: Int) -> List<Planner> {
+  easy = pieces.find(sliced)
+  height_choices(easy, max_steps).map(chosen => {
+    usable = easy.filter(piece => {
+      piece.twin is none or chosen.any(measure => have_same_bases(measure, piece.measure))
+    })
+
+    // The heights are paid for, so a move with a bow tie is like one with any other triangle.
+    Planner.using(usable.map(piece => Offer { piece, steps: 1 }), sliced, max_steps - chosen.size)
+  })
+}
+
+// The choices of one or more bow ties with different bases, with the smallest first. Each needs a
+// step for its height and a move to use it, so only so many fit. In this order, the first choice to
+// give a shortest plan uses all its heights, and so is the same for any limit that the plan fits.
+fn height_choices(easy: [Piece], max_steps: Int) -> List<List<Measure>> {
+  var bow_ties = List<Measure>(), choices: List<List<Measure>> = [[]]
+  for piece in easy {
+    measure = piece.measure
+    if piece.twin is none or bow_ties.any(other => have_same_bases(other, measure)) { continue }
+    bow_ties.push(measure)
+    larger = choices.map(chosen => chosen + [measure])
+    choices.append(larger.filter(chosen => 2 * chosen.size <= max_steps))
+  }
+
+  choices[1..].sorted_by(chosen => chosen.size)
 }

@@ -2,7 +2,6 @@ import ./checker
 import ./figure { Cut, Figure }
 import ./fraction { Fraction }
 import ./pie { Pie }
-import ./pieces { Piece }
 import ./samples
 
 fn explained(sliced: SlicedPie, shaded: RegionSet) -> Explanation {
@@ -29,7 +28,7 @@ test "the shortest explanation is given, and counting wins a tie" {
   sliced = samples.sliced("square A-C AB1/2-BC1/2")
   band = sliced.regions.find_where(region => region.area() * 8 == sliced.figure.pie.area() * 3)
   shaded = regions.only(band else panic("no band"))
-  expect Planner(sliced, 6).plan_for(shaded)?.step_count() == 2
+  expect drafter.draft_planner(sliced, 6).plan_for(shaded)?.step_count() == 2
   expect explained(sliced, shaded) is :by_triangles(_)
 }
 
