@@ -1,12 +1,11 @@
-import ./frozen/drafter { draft_planner }
+import ./frozen/drafter { draft_planner, draft_tiling }
 import ./pieces
 import ./plans { Group, Plan }
 import ./samples
-import ./tiling
 
 test "the check refuses triangles that are missing, doubled, unequal or across a cut" {
   tilted = samples.tilted_square()
-  triangles = tiling.find(tilted) else panic("no tiling")
+  triangles = draft_tiling(tilted) else panic("no tiling")
   expect is_tiling(triangles, tilted)
   expect not is_tiling([], tilted)
   expect not is_tiling(triangles[1..], tilted)

@@ -9,7 +9,7 @@ import ./geometry { Polygon }
 import ./pieces { Measure, Piece }
 import ./plans { have_same_bases }
 import ./regions { RegionSet, SlicedPie }
-import ./tiling
+import ./frozen/tiling
 
 // Does all the searches for one figure, so that each shading of it gets the fewest steps.
 pub type Explainer { drafter: Drafter, reviser: Reviser }
@@ -32,7 +32,7 @@ pub fn shortened(sliced: SlicedPie, shaded: RegionSet, draft: Explanation) -> Ex
 type Reviser { grid: List<Polygon>?, planners: List<Planner> }
 
 fn Reviser.new(sliced: SlicedPie, max_steps: Int) -> Reviser {
-  grid = if max_steps >= 2 { tiling.plain_grid(sliced) } else { none }
+  grid = if max_steps >= 2 { plain_grid(sliced) } else { none }
   Reviser { grid, planners: planners_with_heights(sliced, max_steps) }
 }
 
@@ -50,6 +50,25 @@ fn Reviser.revise(self, shaded: RegionSet, draft: Explanation?) -> Explanation? 
   }
 
   found.min_by(explanation => explanation.step_count())
+}
+
+// Returns a hexagon's plain grid of 6, 24 or 54 equilateral triangles, if every cut follows one.
+// A draft can miss that, since no region need have a corner that gives its triangle.
+fn plain_grid(sliced: SlicedPie) -> List<Polygon>? {
+  pie = sliced.figure.pie
+  if pie != :hexagon { return none }
+  side = pie.outline().edge(0)
+  for parts in 1..=3 {
+    corners = [side.from, side.to, geometry.center].map(point => {
+      geometry.between(side.from, point, 1, parts) else panic("the grid is on the lattice")
+    })
+
+    tile = tiling.tile_of(pie, Polygon { corners })
+    if sliced.common_area() % tile.area != 0 { continue }
+    if tiling.fill_with(tile, sliced) is some(triangles) { return triangles }
+  }
+
+  none
 }
 
 // Searches once for each choice of heights to find, with the steps that are left. Among them, these

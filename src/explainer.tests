@@ -1,6 +1,7 @@
 import ./checker
 import ./figure { Cut, Figure }
 import ./fraction { Fraction }
+import ./frozen/drafter { draft_planner, draft_tiling }
 import ./pie { Pie }
 import ./samples
 
@@ -21,14 +22,14 @@ test "the tilted square is explained by counting, which takes two steps" {
 
 test "the shortest explanation is given, and counting wins a tie" {
   diamond = samples.diamond()
-  expect tiling.find(diamond) is not none
+  expect draft_tiling(diamond) is not none
   expect explained(diamond, samples.middle(diamond)).step_count() == 1
 
   // A half less a corner takes two steps, as counting does.
   sliced = samples.sliced("square A-C AB1/2-BC1/2")
   band = sliced.regions.find_where(region => region.area() * 8 == sliced.figure.pie.area() * 3)
   shaded = regions.only(band else panic("no band"))
-  expect drafter.draft_planner(sliced, 6).plan_for(shaded)?.step_count() == 2
+  expect draft_planner(sliced, 6).plan_for(shaded)?.step_count() == 2
   expect explained(sliced, shaded) is :by_triangles(_)
 }
 
@@ -91,7 +92,7 @@ fn fewest_steps(sliced: SlicedPie) -> Map<RegionSet, Int> {
 test "every shading gets the fewest steps that there are, up to six" (pie: Pie, seed: Int) {
   sliced = samples.tangled(pie, 4, seed)
   fewest = fewest_steps(sliced)
-  can_count = tiling.find(sliced) is not none or tiling.plain_grid(sliced) is not none
+  can_count = draft_tiling(sliced) is not none or plain_grid(sliced) is not none
   explainer = Explainer(sliced)
   for shaded in 1..sliced.everything() {
     found = explainer.explain(shaded)
@@ -119,6 +120,15 @@ test "a draft only gives way to a shorter explanation, the same whether dealt or
       if max_steps == 6 { expect shortened(sliced, shaded, draft) == found }
     }
   }
+}
+
+expect plain_grid(samples.sliced("hexagon A-D"))?.size == 6
+expect plain_grid(samples.sliced("hexagon A-D BC1/2-FA1/2"))?.size == 24
+expect plain_grid(samples.sliced("hexagon A-D BC2/3-FA1/3"))?.size == 54
+
+test "a figure has no plain grid if a cut leaves it, even though the areas fit" {
+  line = each("hexagon A-C", "hexagon AB1/3-DE1/3", "square A-C")
+  expect plain_grid(samples.sliced(line)) is none
 }
 
 // The lines of the plain grid that divides each side of a hexagon into this many parts.

@@ -5,17 +5,20 @@
 // a printed seed would deal other cards. To explain more, or in fewer steps, improve
 // src/explainer.stet.
 import /src/explanation { Explanation, longest }
-import /src/geometry { Polygon }
+import /src/geometry { Point, Polygon }
 import /src/pieces
 import /src/regions { RegionSet, SlicedPie }
-import /src/tiling
+import /src/frozen/tiling { Tile, tile_of }
 import ./planner { Offer, Planner }
+
+// More than this are a chore to count. It's enough for a hexagon with its sides in thirds.
+const max_triangles = 54
 
 // Does the quick searches for one figure, after which any shading of it can be looked up.
 pub type Drafter { pub readonly triangles: List<Polygon>?, planner: Planner }
 
 pub fn Drafter.new(sliced: SlicedPie, max_steps: Int) -> Drafter {
-  triangles = if max_steps >= 2 { tiling.find(sliced) } else { none }
+  triangles = if max_steps >= 2 { draft_tiling(sliced) } else { none }
   planner = draft_planner(sliced, min(max_steps, steps_worth_trying(triangles)))
   Drafter { triangles, planner }
 }
@@ -42,4 +45,41 @@ pub fn draft_planner(sliced: SlicedPie, max_steps: Int) -> Planner {
   })
 
   Planner.using(offers, sliced, max_steps)
+}
+
+// Returns identical triangles that fill the pie and cross no cut, trying the largest tiles first.
+pub fn draft_tiling(sliced: SlicedPie) -> List<Polygon>? {
+  if sliced.common_denominator() > max_triangles { return none }
+  for tile in likely_tiles(sliced) {
+    if tiling.fill_with(tile, sliced) is some(triangles) { return triangles }
+  }
+
+  none
+}
+
+// The triangles that can be snipped off a region's corner, by taking all, a half, a third or a
+// quarter of each edge, and whose area goes evenly into every region's.
+fn likely_tiles(sliced: SlicedPie) -> List<Tile> {
+  pie = sliced.figure.pie
+  common_area = sliced.common_area()
+  var tiles = Set<Tile>()
+  for region in sliced.regions {
+    for index, corner in region.corners {
+      for ahead in first_marks(corner, region.corner(index + 1)) {
+        for behind in first_marks(corner, region.corner(index - 1)) {
+          snip = Polygon { corners: [corner, ahead, behind] }
+          if common_area % snip.area() == 0 and pie.area() / snip.area() <= max_triangles {
+            tiles.add(tile_of(pie, snip))
+          }
+        }
+      }
+    }
+  }
+
+  // Of two with the same area, the less skinny one is easier to see.
+  tiles.keys().sorted_by(tile => (-tile.area, tile.squared_sides[2]))
+}
+
+fn first_marks(from: Point, to: Point) -> List<Point> {
+  [1, 2, 3, 4].filter_map(parts => geometry.between(from, to, 1, parts))
 }

@@ -1,78 +1,28 @@
-// Looks for a way to divide every region into copies of one triangle, so that a share can be found
-// by counting.
-import ./fraction { Fraction }
-import ./geometry { Coordinate, Line, Point, Polygon }
-import ./pie { Pie }
-import ./regions { SlicedPie }
-
-// More than this are a chore to count. It's enough for a hexagon with its sides in thirds.
-const max_triangles = 54
+// Frozen: seeds depend on which tiles this can fill a pie with, and printed cards show its
+// patterns.
+//
+// Divides every region into copies of one triangle, so that a share can be found by counting. Its
+// caller says which triangle to try.
+import ../fraction { Fraction }
+import ../geometry { Coordinate, Line, Point, Polygon }
+import ../pie { Pie }
+import ../regions { SlicedPie }
 
 // A triangle's size and shape, wherever it lies and whichever way up.
-data Tile { squared_sides: List<Int>, area: Int }
+pub data Tile { squared_sides: List<Int>, area: Int }
 
-fn tile_of(pie: Pie, shape: Polygon) -> Tile {
+pub fn tile_of(pie: Pie, shape: Polygon) -> Tile {
   Tile {
     squared_sides: shape.edges().map(edge => pie.squared_length(edge)).sorted(),
     area: shape.area(),
   }
 }
 
-// Returns identical triangles that fill the pie and cross no cut, trying the largest tiles first.
-pub fn find(sliced: SlicedPie) -> List<Polygon>? {
-  if sliced.common_denominator() > max_triangles { return none }
-  for tile in likely_tiles(sliced) {
-    var search = Search { pie: sliced.figure.pie, tile }
-    if search.fill_all(sliced.regions) is some(triangles) { return triangles }
-  }
-
-  none
-}
-
-// Returns a hexagon's plain grid of 6, 24 or 54 equilateral triangles, if every cut follows one.
-// `find` can miss that, since no region need have a corner that gives its triangle.
-pub fn plain_grid(sliced: SlicedPie) -> List<Polygon>? {
-  pie = sliced.figure.pie
-  if pie != :hexagon { return none }
-  side = pie.outline().edge(0)
-  for parts in 1..=3 {
-    corners = [side.from, side.to, geometry.center].map(point => {
-      geometry.between(side.from, point, 1, parts) else panic("the grid is on the lattice")
-    })
-
-    var search = Search { pie, tile: tile_of(pie, Polygon { corners }) }
-    if sliced.common_area() % search.tile.area != 0 { continue }
-    if search.fill_all(sliced.regions) is some(triangles) { return triangles }
-  }
-
-  none
-}
-
-// The triangles that can be snipped off a region's corner, by taking all, a half, a third or a
-// quarter of each edge, and whose area goes evenly into every region's.
-fn likely_tiles(sliced: SlicedPie) -> List<Tile> {
-  pie = sliced.figure.pie
-  common_area = sliced.common_area()
-  var tiles = Set<Tile>()
-  for region in sliced.regions {
-    for index, corner in region.corners {
-      for ahead in first_marks(corner, region.corner(index + 1)) {
-        for behind in first_marks(corner, region.corner(index - 1)) {
-          snip = Polygon { corners: [corner, ahead, behind] }
-          if common_area % snip.area() == 0 and pie.area() / snip.area() <= max_triangles {
-            tiles.add(tile_of(pie, snip))
-          }
-        }
-      }
-    }
-  }
-
-  // Of two with the same area, the less skinny one is easier to see.
-  tiles.keys().sorted_by(tile => (-tile.area, tile.squared_sides[2]))
-}
-
-fn first_marks(from: Point, to: Point) -> List<Point> {
-  [1, 2, 3, 4].filter_map(parts => geometry.between(from, to, 1, parts))
+// Returns copies of the tile that fill the pie and cross no cut. Its area has to go evenly into
+// every region's.
+pub fn fill_with(tile: Tile, sliced: SlicedPie) -> List<Polygon>? {
+  var search = Search { pie: sliced.figure.pie, tile }
+  search.fill_all(sliced.regions)
 }
 
 type Search { pie: Pie, tile: Tile, dead_ends: Set<Polygon> = Set() }
