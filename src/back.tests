@@ -1,4 +1,4 @@
-import ./deck { Dealer }
+import ./frozen/deck { Dealer }
 import ./numbering
 import ./pie { Pie }
 import ./regions

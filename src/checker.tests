@@ -1,5 +1,5 @@
 import ./frozen/drafter { draft_planner, draft_tiling }
-import ./pieces
+import ./frozen/piece_finder
 import ./plans { Group, Plan }
 import ./samples
 
@@ -65,7 +65,7 @@ test "the check refuses a plan whose pieces aren't the regions that it counts" {
 }
 
 test "the check refuses a piece that has its measures, but isn't cut out" {
-  found = pieces.find(samples.sliced("square B-DA1/2"))
+  found = piece_finder.find(samples.sliced("square B-DA1/2"))
   piece =
     found.first_where(each_piece => each_piece.measure is :triangle(_, _)) else panic("no triangle")
   uncut = samples.sliced("square A-BC1/2 CD1/2-DA1/2")
@@ -78,7 +78,7 @@ test "the check refuses a piece that has its measures, but isn't cut out" {
 test "the check lets a marked triangle join a bow tie, but only after its height is found" {
   sliced = samples.sliced("square AB1/2-BC1/2 AB1/2-DA1/2 BC1/2-D C-DA1/2")
   half = Fraction(1, 2)
-  easy = pieces.find(sliced)
+  easy = piece_finder.find(sliced)
   tied = easy.first_where(piece => piece.measure == :bow_tie(half, half)) else panic("no bow tie")
   marked =
     easy.first_where(piece => piece.measure == :triangle(half, half)) else panic("no triangle")

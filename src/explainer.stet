@@ -4,12 +4,13 @@
 // have been printed, so an explanation may only change to one with fewer steps.
 import ./explanation { Explanation, longest }
 import ./frozen/drafter { Drafter, steps_worth_trying }
+import ./frozen/piece_finder
 import ./frozen/planner { Offer, Planner }
+import ./frozen/tiling
 import ./geometry { Polygon }
 import ./pieces { Measure, Piece }
 import ./plans { have_same_bases }
 import ./regions { RegionSet, SlicedPie }
-import ./frozen/tiling
 
 // Does all the searches for one figure, so that each shading of it gets the fewest steps.
 pub type Explainer { drafter: Drafter, reviser: Reviser }
@@ -74,7 +75,7 @@ fn plain_grid(sliced: SlicedPie) -> List<Polygon>? {
 // Searches once for each choice of heights to find, with the steps that are left. Among them, these
 // have a shortest plan for every set whose shortest plans all need a bow tie.
 fn planners_with_heights(sliced: SlicedPie, max_steps: Int) -> List<Planner> {
-  easy = pieces.find(sliced)
+  easy = piece_finder.find(sliced)
   height_choices(easy, max_steps).map(chosen => {
     usable = easy.filter(piece => {
       piece.twin is none or chosen.any(measure => have_same_bases(measure, piece.measure))

@@ -78,7 +78,7 @@ fn next_steps(easy: [Piece], now: Progress) -> List<Progress> {
 
 // The fewest steps to each set that easy pieces reach in six, by trying every step in turn.
 fn fewest_steps(sliced: SlicedPie) -> Map<RegionSet, Int> {
-  easy = pieces.find(sliced)
+  easy = piece_finder.find(sliced)
   var fewest = Map<RegionSet, Int>(), seen = Set<Progress>()
   var latest = [0, sliced.everything()].map(held => Progress { held, compared: [] })
   for steps in 1..=6 {

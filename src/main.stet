@@ -2,9 +2,9 @@ import cli
 import io
 import system
 import ./back
-import ./deck { Dealer }
 import ./explanation
 import ./front
+import ./frozen/deck { Dealer }
 import ./key
 import ./own { Refusal, Sheet }
 import ./pie { Pie }

@@ -1,4 +1,4 @@
-import ./deck { Dealer }
+import ./frozen/deck { Dealer }
 import ./pie { Pie }
 
 fn refusals_of(text: Str, max_steps: Int = 3) -> List<Refusal> {

@@ -1,8 +1,10 @@
+import ./frozen/piece_finder
 import ./regions { SlicedPie }
 import ./samples
 
 fn piece_with(sliced: SlicedPie, measure: Measure) -> Piece {
-  pieces.find(sliced).first_where(piece => piece.measure == measure) else panic("no such piece")
+  piece_finder.find(sliced).first_where(piece => piece.measure == measure)
+    else panic("no such piece")
 }
 
 const one = Fraction(1, 1)
@@ -11,7 +13,7 @@ const third = Fraction(1, 3)
 
 test "every piece that the search finds is confirmed" (pie: Pie, ends: List<(u8, u8)>) {
   sliced = samples.arbitrary(pie, ends) else return
-  for piece in pieces.find(sliced) { expect confirms(sliced.figure, piece, piece.measure) }
+  for piece in piece_finder.find(sliced) { expect confirms(sliced.figure, piece, piece.measure) }
 }
 
 test "a triangle is refused with its base and height swapped, or with either one wrong" {

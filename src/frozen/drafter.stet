@@ -4,12 +4,12 @@
 // need be, and has to stay so. The dealer chooses its puzzles by their drafts, so with better ones
 // a printed seed would deal other cards. To explain more, or in fewer steps, improve
 // src/explainer.stet.
-import /src/explanation { Explanation, longest }
-import /src/geometry { Point, Polygon }
-import /src/pieces
-import /src/regions { RegionSet, SlicedPie }
-import /src/frozen/tiling { Tile, tile_of }
+import ../explanation { Explanation, longest }
+import ../geometry { Point, Polygon }
+import ../regions { RegionSet, SlicedPie }
+import ./piece_finder
 import ./planner { Offer, Planner }
+import ./tiling { Tile, tile_of }
 
 // More than this are a chore to count. It's enough for a hexagon with its sides in thirds.
 const max_triangles = 54
@@ -40,7 +40,7 @@ pub fn Drafter.draft(self, shaded: RegionSet) -> Explanation? {
 // Searches just once, by allowing two steps for every move with a bow tie, which also keeps bow
 // ties apart from other triangles. So only a plan that has no bow tie is sure not to be missed.
 pub fn draft_planner(sliced: SlicedPie, max_steps: Int) -> Planner {
-  offers = pieces.find(sliced).map(piece => {
+  offers = piece_finder.find(sliced).map(piece => {
     Offer { piece, steps: if piece.twin is none { 1 } else { 2 } }
   })
 

@@ -1,7 +1,7 @@
-import /src/fraction { Fraction }
-import /src/pie { Pie }
-import /src/plans { Plan, Tally }
-import /src/samples
+import ../fraction { Fraction }
+import ../pie { Pie }
+import ../plans { Plan, Tally }
+import ../samples
 
 fn outcome(sliced: SlicedPie, plan: Plan) -> Tally {
   var tally = plan.start(sliced)
@@ -31,7 +31,7 @@ test "a bow tie takes two steps" {
 
 test "both halves of a bow tie share the step that finds their heights" {
   pink = samples.pink_triangle()
-  both = pieces.find(pink).filter(piece => piece.twin is not none).map(piece => piece.regions)
+  both = piece_finder.find(pink).filter(piece => piece.twin is not none).map(piece => piece.regions)
   plan = draft_planner(pink, 4).plan_for(both[0] | both[1]) else panic("no plan")
   expect plan.moves.size == 2 and plan.step_count() == 3
 }

@@ -2,9 +2,9 @@
 //
 // Finds the cheapest plans that some easy pieces allow. Its caller says which pieces may be used,
 // and what each one costs.
-import /src/pieces { Piece }
-import /src/plans { Group, Move, Plan }
-import /src/regions { RegionSet, SlicedPie }
+import ../pieces { Piece }
+import ../plans { Group, Move, Plan }
+import ../regions { RegionSet, SlicedPie }
 
 pub type Cost = Int where 1 <= it <= 2
 

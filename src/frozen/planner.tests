@@ -1,10 +1,11 @@
-import /src/pie { Pie }
-import /src/samples
+import ../pie { Pie }
+import ../samples
 import ./drafter { draft_planner }
+import ./piece_finder
 
 // Tries every group from every set. Printed cards have the plans that this chooses.
 fn plain_arrivals(sliced: SlicedPie, max_steps: Int) -> Map<RegionSet, Arrival> {
-  offers = pieces.find(sliced).map(piece => {
+  offers = piece_finder.find(sliced).map(piece => {
     Offer { piece, steps: if piece.measure is :bow_tie(_, _) { 2 } else { 1 } }
   })
 

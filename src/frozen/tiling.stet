@@ -1,5 +1,4 @@
-// Frozen: seeds depend on which tiles this can fill a pie with, and printed cards show its
-// patterns.
+// Frozen: seeds depend on whether this fills a pie, and printed cards show its patterns.
 //
 // Divides every region into copies of one triangle, so that a share can be found by counting. Its
 // caller says which triangle to try.

@@ -1,5 +1,5 @@
-import ./drafter { draft_tiling }
 import ../samples
+import ./drafter { draft_tiling }
 
 expect draft_tiling(samples.tilted_square())?.size == 20
 expect draft_tiling(samples.star())?.size == 36

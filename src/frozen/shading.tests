@@ -1,4 +1,4 @@
-import ./samples
+import ../samples
 
 test "the tilted square has corners, trapezoids and a middle" {
   tilted = samples.tilted_square()

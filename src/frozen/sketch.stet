@@ -1,9 +1,11 @@
+// Frozen: seeds depend on every number that this draws, and on which figures it keeps.
+//
 // Draws cuts at random, and keeps the figures that would print well.
 import random { Rng }
-import ./figure { Cut, Figure, max_cuts_on_card }
-import ./legibility { crowded_side, has_short_edge, is_speck }
-import ./pie { Motion, Pie, places_per_side }
-import ./regions { SlicedPie }
+import ../figure { Cut, Figure, max_cuts_on_card }
+import ../legibility { crowded_side, has_short_edge, is_speck }
+import ../pie { Motion, Pie, places_per_side }
+import ../regions { SlicedPie }
 
 const max_regions = 21
 

@@ -1,4 +1,5 @@
-import ./samples
+import ../regions { RegionSet }
+import ../samples
 
 fn measures_of(sliced: SlicedPie, set: RegionSet) -> List<Measure> {
   find(sliced).filter(piece => piece.regions == set).map(piece => piece.measure)
@@ -7,7 +8,7 @@ fn measures_of(sliced: SlicedPie, set: RegionSet) -> List<Measure> {
 test "the pink triangle is half of a bow tie" {
   pink = samples.pink_triangle()
   expect measures_of(pink, samples.bottom(pink)) == [:bow_tie(Fraction(1, 1), Fraction(1, 2))]
-  expect bow_tie_height(Fraction(1, 1), Fraction(1, 2)) == Fraction(2, 3)
+  expect pieces.bow_tie_height(Fraction(1, 1), Fraction(1, 2)) == Fraction(2, 3)
 }
 
 test "a hexagon's corner can stand on either of its sides" {

@@ -1,4 +1,4 @@
-import ./samples
+import ../samples
 
 expect is_legible(samples.tilted_square()) and is_legible(samples.star())
 

@@ -1,7 +1,9 @@
+// Frozen: seeds depend on which shadings this gives, and on their order.
+//
 // Chooses which regions of a figure are worth shading.
-import ./fraction { Fraction }
-import ./geometry { Line, Polygon }
-import ./regions { RegionSet, SlicedPie, includes }
+import ../fraction { Fraction }
+import ../geometry { Line, Polygon }
+import ../regions { RegionSet, SlicedPie, includes }
 
 const max_denominator = 12
 

@@ -1,13 +1,15 @@
+// Frozen: seeds depend on these scores, and on every number that this draws.
+//
 // Deals puzzles one at a time, each the best of a handful, and never the same cuts twice.
 import random { Rng }
-import ./explainer
-import ./explanation { Explanation }
-import ./figure { Cut }
-import ./fraction { Fraction }
-import ./frozen/drafter { Drafter }
-import ./pie { Pie }
-import ./puzzle { Puzzle }
-import ./regions { RegionSet, SlicedPie }
+import ../explainer
+import ../explanation { Explanation }
+import ../figure { Cut }
+import ../fraction { Fraction }
+import ../pie { Pie }
+import ../puzzle { Puzzle }
+import ../regions { RegionSet, SlicedPie }
+import ./drafter { Drafter }
 import ./shading
 import ./sketch
 
