@@ -55,13 +55,13 @@ fn is_fair(move: Move, held: RegionSet, sliced: SlicedPie) -> Bool {
   stated = move.group.measure.share(pie)
   available = if move.is_removal { held } else { ~held }
   var used: RegionSet = 0
-  for index, piece in move.group.pieces {
-    // A bow tie is drawn from the first piece. The others may have that height from the marks.
-    is_measured = ruler.confirms(sliced.figure, piece, move.group.measure)
-      or (index > 0 and ruler.confirms(sliced.figure, piece, move.group.measure.with_height()))
-    if not is_measured { return false }
-    inside = sliced.regions_inside(piece.shape)
-    if Fraction(piece.shape.area(), pie.area()) != stated or sliced.share(inside) != stated {
+  for piece in move.group.pieces {
+    if piece.measure() != move.group.measure or not ruler.confirms(sliced.figure, piece) {
+      return false
+    }
+
+    inside = sliced.regions_inside(piece.shape())
+    if Fraction(piece.shape().area(), pie.area()) != stated or sliced.share(inside) != stated {
       return false
     }
 

@@ -1,5 +1,6 @@
 import ./frozen/drafter { draft_planner, draft_tiling }
 import ./frozen/piece_finder
+import ./pieces { Measure }
 import ./plans { Group, Plan }
 import ./samples
 
@@ -43,6 +44,11 @@ test "the check refuses wrong measures that have the right product" {
   plan.moves[0].group.measure = :triangle(Fraction(1, 2), Fraction(1, 1))
   expect plan.moves[0].group.share(:square) == quarter
   expect not shows(:by_pieces(plan), sliced, bottom, quarter)
+
+  // It doesn't help if the piece agrees with its group.
+  edit group = plan.moves[0].group
+  group.pieces[0].form = :marked(group.pieces[0].shape(), group.measure)
+  expect not shows(:by_pieces(plan), sliced, bottom, quarter)
 }
 
 test "the check refuses a plan whose pieces aren't the regions that it counts" {
@@ -66,33 +72,36 @@ test "the check refuses a plan whose pieces aren't the regions that it counts" {
 
 test "the check refuses a piece that has its measures, but isn't cut out" {
   found = piece_finder.find(samples.sliced("square B-DA1/2"))
-  piece =
-    found.first_where(each_piece => each_piece.measure is :triangle(_, _)) else panic("no triangle")
+  piece = found.first_where(each_piece => each_piece.measure() is :triangle(_, _))
+    else panic("no triangle")
   uncut = samples.sliced("square A-BC1/2 CD1/2-DA1/2")
-  inside = uncut.regions_inside(piece.shape)
-  group = Group { measure: piece.measure, pieces: [piece], regions: inside }
-  expect ruler.confirms(uncut.figure, piece, piece.measure)
+  inside = uncut.regions_inside(piece.shape())
+  group = Group { measure: piece.measure(), pieces: [piece], regions: inside }
+  expect ruler.confirms(uncut.figure, piece)
   expect not is_fair(Move { group, is_removal: false }, 0, uncut)
 }
 
 test "the check lets a marked triangle join a bow tie, but only after its height is found" {
   sliced = samples.sliced("square AB1/2-BC1/2 AB1/2-DA1/2 BC1/2-D C-DA1/2")
-  half = Fraction(1, 2)
-  easy = piece_finder.find(sliced)
-  tied = easy.first_where(piece => piece.measure == :bow_tie(half, half)) else panic("no bow tie")
-  marked =
-    easy.first_where(piece => piece.measure == :triangle(half, half)) else panic("no triangle")
+  measure = Measure.triangle(Fraction(1, 2), Fraction(1, 2))
+  alike = piece_finder.find(sliced).filter(piece => piece.measure() == measure)
+  tied = alike.first_where(piece => piece.bow_tie() is not none) else panic("no bow tie")
+  marked = alike.first_where(piece => piece.bow_tie() is none) else panic("no marked triangle")
+
+  // Wherever the bow tie is in the group, its height gets a step.
+  is_tied_first = each(true, false)
   group = Group {
-    measure: tied.measure,
-    pieces: [tied, marked],
+    measure,
+    pieces: if is_tied_first { [tied, marked] } else { [marked, tied] },
     regions: tied.regions | marked.regions,
   }
 
-  expect is_fair(Move { group, is_removal: false }, 0, sliced)
-  wrong = each(
-    Group { ..group, pieces: [marked, tied] },
-    Group { ..group, pieces: [marked, tied], measure: marked.measure },
-  )
+  move = Move { group, is_removal: false }
+  expect is_fair(move, 0, sliced)
+  expect Plan { moves: [move] }.step_count() == 2 and group.bow_tie() == tied.bow_tie()
 
-  expect not is_fair(Move { group: wrong, is_removal: false }, 0, sliced)
+  // It can't skip that step by passing for a marked triangle.
+  var skipping = copy move
+  skipping.group.pieces[if is_tied_first { 0 } else { 1 }].form = :marked(tied.shape(), measure)
+  expect not is_fair(skipping, 0, sliced)
 }

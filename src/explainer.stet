@@ -8,8 +8,7 @@ import ./frozen/piece_finder
 import ./frozen/planner { Offer, Planner }
 import ./frozen/tiling
 import ./geometry { Polygon }
-import ./pieces { Measure, Piece }
-import ./plans { have_same_bases }
+import ./pieces { BowTie, Piece }
 import ./regions { RegionSet, SlicedPie }
 
 // Does all the searches for one figure, so that each shading of it gets the fewest steps.
@@ -77,25 +76,29 @@ fn plain_grid(sliced: SlicedPie) -> List<Polygon>? {
 fn planners_with_heights(sliced: SlicedPie, max_steps: Int) -> List<Planner> {
   easy = piece_finder.find(sliced)
   height_choices(easy, max_steps).map(chosen => {
-    usable = easy.filter(piece => {
-      piece.twin is none or chosen.any(measure => have_same_bases(measure, piece.measure))
+    // These heights are paid for, so a move that uses one is like a move with any other triangle.
+    offers = easy.filter_map(piece => {
+      if piece.bow_tie() is some(bow_tie) and not chosen.any(other => other.has_bases_of(bow_tie)) {
+        return none
+      }
+
+      Offer { piece, steps: 1 }
     })
 
-    // The heights are paid for, so a move with a bow tie is like one with any other triangle.
-    Planner.using(usable.map(piece => Offer { piece, steps: 1 }), sliced, max_steps - chosen.size)
+    Planner.using(offers, sliced, max_steps - chosen.size)
   })
 }
 
 // The choices of one or more bow ties with different bases, with the smallest first. Each needs a
 // step for its height and a move to use it, so only so many fit. In this order, the first choice to
 // give a shortest plan uses all its heights, and so is the same for any limit that the plan fits.
-fn height_choices(easy: [Piece], max_steps: Int) -> List<List<Measure>> {
-  var bow_ties = List<Measure>(), choices: List<List<Measure>> = [[]]
+fn height_choices(easy: [Piece], max_steps: Int) -> List<List<BowTie>> {
+  var bow_ties = List<BowTie>(), choices: List<List<BowTie>> = [[]]
   for piece in easy {
-    measure = piece.measure
-    if piece.twin is none or bow_ties.any(other => have_same_bases(other, measure)) { continue }
-    bow_ties.push(measure)
-    larger = choices.map(chosen => chosen + [measure])
+    bow_tie = piece.bow_tie() else continue
+    if bow_ties.any(other => other.has_bases_of(bow_tie)) { continue }
+    bow_ties.push(bow_tie)
+    larger = choices.map(chosen => chosen + [bow_tie])
     choices.append(larger.filter(chosen => 2 * chosen.size <= max_steps))
   }
 

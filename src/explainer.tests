@@ -35,17 +35,17 @@ test "the shortest explanation is given, and counting wins a tie" {
 
 // How a piece is described on a card.
 fn in_words(piece: Piece) -> Text {
-  match piece.measure {
-    :half => "half"
-    :triangle(base, height) => "triangle {base} {height}"
-    :bow_tie(base, twin_base) => "triangle {base} {pieces.bow_tie_height(base, twin_base)}"
-    :strip(base, top) => "strip {base} {top}"
+  match piece.form {
+    :marked(_, :half) => "half"
+    :marked(_, :triangle(base, height)) => "triangle {base} {height}"
+    :marked(_, :strip(base, top)) => "strip {base} {top}"
+    :in_bow_tie(bow_tie) => "triangle {bow_tie.base} {bow_tie.height()}"
   }
 }
 
 // The two bases that have to be compared before a piece can be used, in either order.
 fn bases_of(piece: Piece) -> Text? {
-  :bow_tie(base, twin_base) = piece.measure else return none
+  :in_bow_tie(BowTie { base, twin_base, .. }) = piece.form else return none
   min("{base} {twin_base}", "{twin_base} {base}")
 }
 

@@ -1,11 +1,10 @@
 // What a plan is: a way to reach a set of regions by adding easy pieces and taking others away.
 import ./fraction { Fraction }
 import ./pie { Pie }
-import ./pieces { Measure, Piece }
+import ./pieces { BowTie, Measure, Piece }
 import ./regions { RegionSet, SlicedPie }
 
-// Pieces that don't overlap and have the same measures, so that one step deals with them all. If
-// any of them is a bow tie, the first one is, and so is the group's measure.
+// Pieces that don't overlap and have the same measures, so that one step deals with them all.
 pub data Group { measure: Measure, pieces: List<Piece>, regions: RegionSet }
 
 // What is held before and after a move is never counted twice or less than once: only held regions
@@ -22,18 +21,21 @@ pub fn Group.share(self, pie: Pie) -> Fraction {
   @measure.share(pie).times(Fraction(@pieces.size, 1))
 }
 
+// The bow tie that gives these triangles their height, if any of them needs one. Any others in the
+// group have the same bases.
+pub fn Group.bow_tie(self) -> read BowTie? {
+  for piece in @pieces {
+    if piece.bow_tie() is some(bow_tie) { return bow_tie }
+  }
+
+  none
+}
+
 // Whether a move comes with a step that finds its height. That step gives the heights of both
 // halves of a bow tie, so it isn't repeated for a later move with the same two bases.
 pub fn Plan.finds_height(self, index: Int) -> Bool {
-  measure = @moves[index].group.measure
-  measure is :bow_tie(_, _)
-    and not @moves[..index].any(earlier => have_same_bases(earlier.group.measure, measure))
-}
-
-// Whether both are bow ties with the same two bases, in either order.
-pub fn have_same_bases(measure: Measure, other: Measure) -> Bool {
-  :bow_tie(base, twin_base) = measure else return false
-  other == measure or other == :bow_tie(twin_base, base)
+  @moves[index].group.bow_tie() is some(bow_tie)
+    and not @moves[..index].any(move => move.group.bow_tie()?.has_bases_of(bow_tie) == true)
 }
 
 pub spec fn Plan.steps_before(self, index: Int) -> Int {

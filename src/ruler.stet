@@ -4,19 +4,22 @@ import ./figure { Figure }
 import ./fraction { Fraction }
 import ./geometry { Line, Point, Polygon, center }
 import ./pie { Pie }
-import ./pieces { Measure, Piece }
+import ./pieces { BowTie, Measure, Piece }
 
-// Whether each measure is true of the piece, and can be read off the figure's marks.
-pub fn confirms(figure: Figure, piece: Piece, measure: Measure) -> Bool {
-  shape = piece.shape
+// Whether each measure is true of the piece, and can be read off the figure's marks or its bow tie.
+pub fn confirms(figure: Figure, piece: Piece) -> Bool {
+  match piece.form {
+    :marked(shape, measure) => is_marked_with(figure, shape, measure)
+    :in_bow_tie(bow_tie) => is_bow_tie(figure, bow_tie)
+  }
+}
+
+fn is_marked_with(figure: Figure, shape: Polygon, measure: Measure) -> Bool {
   match measure {
     :half => figure.lines().any(line => is_half(shape, line))
     :triangle(base, height) => {
       side = triangle_side(figure, shape, base, height) else return false
       is_height_marked(figure, side, shape.corner(2))
-    }
-    :bow_tie(base, twin_base) => {
-      piece.twin is some(twin) and is_bow_tie(figure, shape, base, twin, twin_base)
     }
     :strip(base, top) => {
       side = side_under(figure, shape.edge(0), base) else return false
@@ -73,16 +76,10 @@ fn is_height_marked(figure: Figure, side: Line, tip: Point) -> Bool {
 
 // Two triangles are similar if their bases are parallel, and two straight lines through their
 // common tip make their other sides.
-fn is_bow_tie(
-  figure: Figure,
-  shape: Polygon,
-  base: Fraction,
-  twin: Polygon,
-  twin_base: Fraction,
-) -> Bool {
-  side =
-    triangle_side(figure, shape, base, pieces.bow_tie_height(base, twin_base)) else return false
-  twin_side = triangle_side(figure, twin, twin_base, pieces.bow_tie_height(twin_base, base))
+fn is_bow_tie(figure: Figure, bow_tie: BowTie) -> Bool {
+  BowTie { triangle: shape, base, twin, twin_base } = bow_tie
+  side = triangle_side(figure, shape, base, bow_tie.height()) else return false
+  twin_side = triangle_side(figure, twin, twin_base, bow_tie.flipped().height())
   tip = shape.corner(2)
   twin_side == opposite(figure.pie, side) and twin.corner(2) == tip and every end in 0..2 {
     figure.lines().any(line => {

@@ -2,7 +2,8 @@
 import markup
 import ./fraction { Fraction }
 import ./geometry { Line, Polygon }
-import ./pieces { Measure, Piece }
+import ./pieces { Measure }
+import ./plans { Group }
 import ./puzzle { Puzzle }
 import ./steps { Scene }
 import ./svg { Label, Spot }
@@ -26,19 +27,14 @@ pub fn draw(given: View, puzzle: Puzzle, scene: Scene) -> Html {
       figure,
       numbers(view, counted),
     ]
-    :comparing(group) => {
-      piece = group.pieces[0]
-      twin = piece.twin else panic("a bow tie has a twin")
-      :bow_tie(base, twin_base) = group.measure else panic("only bow ties are compared")
-      [
-        view.polygons("compared", [piece.shape, twin]),
-        figure,
-        measures(view, piece.shape, group.measure),
-        measures(view, twin, :bow_tie(twin_base, base)),
-      ]
-    }
+    :comparing(bow_tie) => [
+      view.polygons("compared", [bow_tie.triangle, bow_tie.twin]),
+      figure,
+      measures(view, bow_tie.triangle, bow_tie.measure()),
+      measures(view, bow_tie.twin, bow_tie.flipped().measure()),
+    ]
     :moving(move, held_before) => {
-      shapes = move.group.pieces.map(piece => piece.shape)
+      shapes = shapes_of(move.group)
       [
         view.polygons("held", sliced.shapes(held_before & ~move.group.regions)),
         view.polygons(if move.is_removal { "removed" } else { "shaded" }, shapes),
@@ -52,17 +48,20 @@ pub fn draw(given: View, puzzle: Puzzle, scene: Scene) -> Html {
   svg.group("small", parts)
 }
 
+// Only the first shape is labeled. A bow tie's triangle comes before a marked one, so that the
+// labels stay on a triangle whose height was worked out.
+fn shapes_of(group: Group) -> List<Polygon> {
+  group.pieces.sorted_by(piece => piece.bow_tie() is none).map(piece => piece.shape())
+}
+
 // The triangles whose heights are drawn.
 fn measured_triangles(scene: Scene) -> List<Polygon> {
   match scene {
     :dividing(_) | :counting(_, _) => []
-    :comparing(group) => {
-      piece = group.pieces[0]
-      [piece.shape, piece.twin else panic("a bow tie has a twin")]
-    }
+    :comparing(bow_tie) => [bow_tie.triangle, bow_tie.twin]
     :moving(move, _) => match move.group.measure {
       :half | :strip(_, _) => []
-      :triangle(_, _) | :bow_tie(_, _) => [move.group.pieces[0].shape]
+      :triangle(_, _) => [shapes_of(move.group)[0]]
     }
   }
 }
@@ -99,10 +98,6 @@ fn measures(view: View, shape: Polygon, measure: Measure) -> Html {
   parts: List<Html> = match measure {
     :half => [svg.circle("center", view.center, 4.0)]
     :triangle(base, height) => [altitude(view, shape, height), length(view, shape.edge(0), base)]
-    :bow_tie(base, twin_base) => [
-      altitude(view, shape, pieces.bow_tie_height(base, twin_base)),
-      length(view, shape.edge(0), base),
-    ]
     :strip(base, top) => [
       view.line("helper", Line { from: shape.corner(0), to: shape.corner(2) }),
       length(view, shape.edge(0), base),

@@ -3,7 +3,7 @@ import ./explanation
 import ./fraction { Fraction }
 import ./geometry { Polygon }
 import ./pie { Pie }
-import ./pieces { Measure }
+import ./pieces { BowTie }
 import ./plans { Group, Move, Plan, Tally }
 import ./puzzle { Puzzle }
 import ./regions { RegionSet, SlicedPie }
@@ -30,7 +30,7 @@ pub Sum is Shown {
 pub type Scene =
   | dividing(triangles: List<Polygon>)
   | counting(triangles: List<Polygon>, shaded: List<Polygon>)
-  | comparing(Group)  // The group's first piece is shown with its twin.
+  | comparing(BowTie)
   | moving(Move, held_before: RegionSet)
 
 pub data Step { words: Text, sums: List<Sum>, scene: Scene }
@@ -69,8 +69,8 @@ fn plan_steps(sliced: SlicedPie, plan: Plan) -> List<Step> {
   pie = sliced.figure.pie
   var steps = List<Step>(), tally = plan.start(sliced)
   for index, move in plan.moves {
-    if plan.finds_height(index) and move.group.measure is :bow_tie(base, twin_base) {
-      steps.push(bow_tie_step(move.group, base, twin_base))
+    if plan.finds_height(index) and move.group.bow_tie() is some(bow_tie) {
+      steps.push(bow_tie_step(bow_tie))
     }
 
     steps.push(move_step(pie, move, tally, is_first: index == 0))
@@ -80,14 +80,14 @@ fn plan_steps(sliced: SlicedPie, plan: Plan) -> List<Step> {
   steps
 }
 
-fn bow_tie_step(group: Group, base: Fraction, twin_base: Fraction) -> Step {
+fn bow_tie_step(bow_tie: BowTie) -> Step {
+  BowTie { base, twin_base, .. } = bow_tie
   ratio = Fraction(base.numerator * twin_base.denominator, twin_base.numerator * base.denominator)
   in_ratio = "{ratio.numerator} to {ratio.denominator}"
-  height = pieces.bow_tie_height(base, twin_base)
   Step {
     words: "These two triangles are similar. Their bases are {in_ratio}, so their heights are too.",
-    sums: [equation([:sign("height")], height)],
-    scene: :comparing(group),
+    sums: [equation([:sign("height")], bow_tie.height())],
+    scene: :comparing(bow_tie),
   }
 }
 
@@ -117,9 +117,6 @@ fn describe(group: Group) -> Text {
   match group.measure {
     :half => "half of the pie, on one side of a cut through the center"
     :triangle(base, height) => counted(group, "triangle", "base {base} and height {height}")
-    :bow_tie(base, twin_base) => {
-      counted(group, "triangle", "base {base} and height {pieces.bow_tie_height(base, twin_base)}")
-    }
     :strip(base, top) => counted(group, "strip", "ends {base} and {top}")
   }
 }
@@ -136,9 +133,6 @@ fn factors(pie: Pie, group: Group) -> List<Term> {
   one: List<Term> = match group.measure {
     :half => [:number(Fraction(1, 2))]
     :triangle(base, height) => [unit, times, :number(base), times, :number(height)]
-    :bow_tie(base, twin_base) => {
-      [unit, times, :number(base), times, :number(pieces.bow_tie_height(base, twin_base))]
-    }
     :strip(base, top) => [
       unit,
       times,

@@ -109,7 +109,7 @@ fn depth(draft: Explanation) -> Int {
   match draft {
     :by_triangles(triangles) => if 12 <= triangles.size <= 36 { 5 } else { 2 }
     :by_pieces(plan) => {
-      has_idea = plan.moves.any(move => move.is_removal or move.group.measure is :bow_tie(_, _))
+      has_idea = plan.moves.any(move => move.is_removal or move.group.bow_tie() is not none)
       2 * plan.step_count() + if has_idea { 2 } else { -4 }
     }
   }

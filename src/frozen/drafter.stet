@@ -40,9 +40,12 @@ pub fn Drafter.draft(self, shaded: RegionSet) -> Explanation? {
 // Searches just once, by allowing two steps for every move with a bow tie, which also keeps bow
 // ties apart from other triangles. So only a plan that has no bow tie is sure not to be missed.
 pub fn draft_planner(sliced: SlicedPie, max_steps: Int) -> Planner {
-  offers = piece_finder.find(sliced).map(piece => {
-    Offer { piece, steps: if piece.twin is none { 1 } else { 2 } }
-  })
+  easy = piece_finder.find(sliced)
+  var offers = List<Offer>()
+  for piece in take easy {
+    steps = if piece.bow_tie() is none { 1 } else { 2 }
+    offers.push(Offer { piece, steps })
+  }
 
   Planner.using(offers, sliced, max_steps)
 }

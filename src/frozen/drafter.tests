@@ -31,7 +31,8 @@ test "a bow tie takes two steps" {
 
 test "both halves of a bow tie share the step that finds their heights" {
   pink = samples.pink_triangle()
-  both = piece_finder.find(pink).filter(piece => piece.twin is not none).map(piece => piece.regions)
+  both =
+    piece_finder.find(pink).filter(piece => piece.bow_tie() is not none).map(piece => piece.regions)
   plan = draft_planner(pink, 4).plan_for(both[0] | both[1]) else panic("no plan")
   expect plan.moves.size == 2 and plan.step_count() == 3
 }

@@ -4,7 +4,7 @@
 import ../fraction { Fraction }
 import ../geometry { Line, Point, Polygon }
 import ../pie { Pie, places_per_side }
-import ../pieces { Measure, Piece }
+import ../pieces { BowTie, Measure, Piece }
 import ../regions { SlicedPie }
 
 pub fn find(sliced: SlicedPie) -> List<Piece> {
@@ -22,9 +22,9 @@ pub fn find(sliced: SlicedPie) -> List<Piece> {
   pieces.filter(piece => piece.regions != sliced.everything())
 }
 
-fn piece_of(sliced: SlicedPie, measure: Measure, corners: [Point]) -> Piece {
-  shape = Polygon { corners }
-  Piece { measure, shape, regions: sliced.regions_inside(shape) }
+fn marked_piece(sliced: SlicedPie, measure: Measure, take shape: Polygon) -> Piece {
+  inside = sliced.regions_inside(shape)
+  Piece { form: :marked(shape, measure), regions: inside }
 }
 
 fn halves(sliced: SlicedPie) -> List<Piece> {
@@ -33,8 +33,8 @@ fn halves(sliced: SlicedPie) -> List<Piece> {
   for cut in sliced.figure.cuts {
     if 2 * (cut.to - cut.from) != pie.places() { continue }
     :parts(left, right) = pie.outline().split(cut.line(pie)) else panic("a cut splits the pie")
-    pieces.push(piece_of(sliced, :half, left.corners))
-    pieces.push(piece_of(sliced, :half, right.corners))
+    pieces.push(marked_piece(sliced, :half, left))
+    pieces.push(marked_piece(sliced, :half, right))
   }
 
   pieces
@@ -66,17 +66,18 @@ fn piece_between(sliced: SlicedPie, side: Int, left: Ray, right: Ray) -> Piece? 
   tip = meeting_point(left.line, right.line) else {
     top = try gap_across(pie, side, left, right)
     corners = [left.line.from, right.line.from, right.line.to, left.line.to]
-    return piece_of(sliced, :strip(base, top), corners)
+    return marked_piece(sliced, :strip(base, top), Polygon { corners })
   }
 
-  triangle = [left.line.from, right.line.from, tip]
+  triangle = Polygon { corners: [left.line.from, right.line.from, tip] }
   if marked_height(sliced, side, tip) is some(height) {
-    return piece_of(sliced, :triangle(base, height), triangle)
+    return marked_piece(sliced, :triangle(base, height), triangle)
   }
 
   twin_base = try gap_across(pie, side, left, right)
   twin = Polygon { corners: [left.line.to, right.line.to, tip] }
-  Piece { ..piece_of(sliced, :bow_tie(base, twin_base), triangle), twin }
+  inside = sliced.regions_inside(triangle)
+  Piece { form: :in_bow_tie(BowTie { triangle, base, twin, twin_base }), regions: inside }
 }
 
 // Where two rays meet in the pie or on its rim.

@@ -14,18 +14,12 @@ pub data Offer { piece: Piece, steps: Cost }
 
 data CostedGroup { group: Group, steps: Cost }
 
-// Turns a group that a search made into one for a card, which has to show where a height came from.
-fn with_bow_ties_first(group: Group) -> Group {
-  ordered = group.pieces.sorted_by(piece => piece.twin is none)
-  Group { measure: ordered[0].measure, pieces: ordered, regions: group.regions }
-}
-
 // Every group that the pieces make, with the smallest first. Where two cover the same regions, only
 // the quicker one is kept.
 fn groups_of(offers: [Offer]) -> List<CostedGroup> {
   var groups = List<CostedGroup>()
   for Offer { piece, steps } in offers {
-    measure = piece.measure.with_height()
+    measure = piece.measure()
     larger = groups.filter_map(smaller => {
       group = smaller.group
       if smaller.steps != steps or group.measure != measure { return none }
@@ -57,7 +51,7 @@ type Sweep { steps: Cost, pieces: List<RegionSet>, is_removal: Bool, seen: Set<R
 
 fn sweeps_of(offers: [Offer]) -> List<Sweep> {
   var sweeps = List<Sweep>()
-  kinds = offers.group_by(offer => (offer.piece.measure.with_height(), offer.steps))
+  kinds = offers.group_by(offer => (offer.piece.measure(), offer.steps))
   for (_, steps), alike in kinds {
     sets = alike.map(offer => offer.piece.regions)
     for is_removal in [false, true] { sweeps.push(Sweep { steps, pieces: sets, is_removal }) }
@@ -123,7 +117,7 @@ pub fn Planner.using(offers: [Offer], sliced: SlicedPie, max_steps: Int) -> Plan
 pub fn Planner.plan_for(self, wanted: RegionSet) -> Plan? {
   var moves = List<Move>(), held = wanted
   while @arrivals.get(held) is some(:by_group(index)) {
-    group = with_bow_ties_first(@groups[index].group)
+    group = @groups[index].group
     moves.push(Move { group, is_removal: (held & group.regions) == 0 })
     held ^= group.regions
   }

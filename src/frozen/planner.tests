@@ -6,7 +6,7 @@ import ./piece_finder
 // Tries every group from every set. Printed cards have the plans that this chooses.
 fn plain_arrivals(sliced: SlicedPie, max_steps: Int) -> Map<RegionSet, Arrival> {
   offers = piece_finder.find(sliced).map(piece => {
-    Offer { piece, steps: if piece.measure is :bow_tie(_, _) { 2 } else { 1 } }
+    Offer { piece, steps: if piece.form is :in_bow_tie(_) { 2 } else { 1 } }
   })
 
   groups = groups_of(offers).map(costed => costed.group)
@@ -17,7 +17,7 @@ fn plain_arrivals(sliced: SlicedPie, max_steps: Int) -> Map<RegionSet, Arrival> 
     for last_steps in 1..=min(steps, 2) {
       for held in reached_in[steps - last_steps] {
         for index, group in groups {
-          if (group.pieces[0].measure is :bow_tie(_, _)) != (last_steps == 2) { continue }
+          if (group.pieces[0].form is :in_bow_tie(_)) != (last_steps == 2) { continue }
           overlap = held & group.regions
           next = held ^ group.regions
           if (overlap == 0 or overlap == group.regions) and not arrivals.has(next) {
