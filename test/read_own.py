@@ -1,19 +1,18 @@
 #!/usr/bin/env python3
 """Writes figures at random, and holds their refusals, maps and cards to a model of the lines."""
 import math
-import os
 import random
 import re
-import subprocess
 import sys
 import xml.etree.ElementTree as xml
 from fractions import Fraction
 from pathlib import Path
 
+from cards import check_card, texts
 from exact import Pie, edges, is_inside, mix
 from ink import check_ink
 from pictures import NAMES, Picture, named, shapes
-from read_cards import check_card, texts
+from program import figures, key_of, run
 from taste import check_figure
 from written import line_of, mistake_in, numbered, random_pie
 
@@ -25,15 +24,9 @@ EXTREMES = [
 ]
 
 
-def run(lines, folder, *options):
-    Path("mine.txt").write_text("".join(line + "\n" for line in lines))
-    command = [os.environ["PROGRAM"], "--figures", "mine.txt", "-o", folder, *options]
-    return subprocess.run(command, capture_output=True, encoding="utf-8")
-
-
 def refusals(lines, exit_code, *options):
     """The reason for each refused line, by its index."""
-    ran = run(lines, "refused", *options)
+    ran = run(*figures(lines), "-o", "refused", *options)
     assert (ran.returncode, ran.stdout) == (exit_code, "") and not Path("refused").exists()
     found = [re.fullmatch(r"shaded: line (\d+): (.+)", line) for line in ran.stderr.splitlines()]
     return {int(each[1]) - 1: each[2] for each in found}
@@ -77,10 +70,10 @@ def check_map(path, pie):
 
 def check_maps(pies, rng):
     """Returns what the key says that each region of each pie needs."""
-    ran = run([line_of(pie, [], rng) for pie in pies], "maps", "--steps", "1")
-    assert ran.returncode == 0 and ran.stdout.endswith("\n\n")
+    key = key_of(*figures(line_of(pie, [], rng) for pie in pies), "-o", "maps", "--steps", 1)
+    assert key.endswith("\n\n")
     paths, needs = sorted(Path("maps").iterdir()), []
-    for number, (pie, path, entry) in enumerate(zip(pies, paths, ran.stdout.split("\n\n")[:-1], strict=True), 1):
+    for number, (pie, path, entry) in enumerate(zip(pies, paths, key.split("\n\n")[:-1], strict=True), 1):
         print(line_of(pie, []))
         assert path.name == f"map-{number:0{len(str(len(pies)))}}.svg"
         check_map(path, pie)
@@ -93,8 +86,8 @@ def check_maps(pies, rng):
 
 
 def check_cards(cards, rng):
-    ran = run([line_of(*card, rng) for card in cards], "cards", "--steps", "6", "--lines")
-    assert ran.returncode == 0
+    options = ["--steps", 6, "--lines"]
+    printed = key_of(*figures(line_of(*card, rng) for card in cards), "-o", "cards", *options)
     key, codes = "", {}
     for number, (card, path) in enumerate(zip(cards, sorted(Path("cards").glob("*-front.svg")), strict=True), 1):
         (pie, numbers), line = card, line_of(*card)
@@ -106,10 +99,10 @@ def check_cards(cards, rng):
         assert (drawn.sides, drawn.cuts) == (pie.sides, pie.cuts), "the card has other cuts"
         assert shaded == {numbered(pie)[each - 1] for each in numbers}, "the card has other shading"
         key += f"Card {number}: " + entry.replace("\n", f"\n  Figure: {line}\n", 1) + "\n"
-    assert ran.stdout == key
+    assert printed == key
 
     # The standard lines make the same files as the ones that were written.
-    assert run([line_of(*card) for card in cards], "again", "--steps", "6", "--lines").stdout == key
+    assert key_of(*figures(line_of(*card) for card in cards), "-o", "again", *options) == key
     assert all(path.read_bytes() == Path("again", path.name).read_bytes() for path in Path("cards").iterdir())
     return key
 

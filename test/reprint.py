@@ -5,24 +5,39 @@ printed.txt has a paragraph for each run: its options, a checksum of all its car
 each card's number of steps with a checksum of its explanation. To add a run, give this script its
 options, and append what it prints. Never record one again to make this pass.
 """
-import os
-import subprocess
+import re
 import sys
 import textwrap
 import zlib
 from pathlib import Path
+
+from program import key_of
 
 
 def checksum(lines):
     return format(zlib.crc32("\n".join(lines).encode()), "08x")
 
 
+def record_of(rows):
+    """How printed.txt records the explanation that has these rows in the key."""
+    # A step's first row starts with its number, and the rows of its sums are indented further.
+    count = sum(bool(re.match(r"  \d\. ", row)) for row in rows)
+    return f"{count}:{checksum(rows)[:4]}"
+
+
+def steps_in(record):
+    return int(record.split(":")[0])
+
+
 def deal(options):
-    key = subprocess.check_output([os.environ["PROGRAM"], *options, "--lines"], encoding="utf-8")
-    cards = [entry.split("\n") for entry in key.split("\n\n")[1:-1]]
-    steps = [sum(row[2].isdigit() for row in card) for card in cards]
-    explanations = [f"{count}:{checksum(card[2:])[:4]}" for count, card in zip(steps, cards)]
-    return checksum(card[1] for card in cards), explanations
+    """Returns the checksum of a run's lines, and a record of each card's explanation."""
+    _seed, *entries, _end = key_of(*options, "--lines").split("\n\n")
+    lines, records = [], []
+    for entry in entries:
+        _heading, line, *rows = entry.split("\n")
+        lines.append(line)
+        records.append(record_of(rows))
+    return checksum(lines), records
 
 
 def check_runs():
@@ -31,7 +46,9 @@ def check_runs():
         lines, explanations = deal(options.split())
         assert lines == printed_lines, f"{options} deals other puzzles"
         for number, (now, printed) in enumerate(zip(explanations, " ".join(rows).split(), strict=True), 1):
-            assert now == printed or now[0] < printed[0], f"{options} explains card {number} another way"
+            # NOTES.md lets a later version change an explanation, but only to one with fewer steps.
+            is_shorter = steps_in(now) < steps_in(printed)
+            assert now == printed or is_shorter, f"{options} explains card {number} another way"
 
 
 if sys.argv[1:]:

@@ -1,13 +1,11 @@
 #!/usr/bin/env python3
 """Holds a line of --figures to a time. It's the processor's time, so other tests don't add to it."""
-import os
 import random
 import resource
-import subprocess
 from fractions import Fraction
-from pathlib import Path
 
 from exact import Pie
+from program import figures, key_of
 from written import is_new_cut, line_of, mistake_in
 
 SIXTEENTHS = "square A-C B-D AB1/4-CD1/4 AB1/2-CD1/2 AB3/4-CD3/4 BC1/4-DA1/4 BC1/2-DA1/2 BC3/4-DA3/4"
@@ -23,9 +21,8 @@ CROWDED = [
 
 
 def check_time(line, limit):
-    Path("mine.txt").write_text(line)
     before = resource.getrusage(resource.RUSAGE_CHILDREN).ru_utime
-    key = subprocess.check_output([os.environ["PROGRAM"], "--figures", "mine.txt"], encoding="utf-8")
+    key = key_of(*figures([line]))
     seconds = resource.getrusage(resource.RUSAGE_CHILDREN).ru_utime - before
     assert seconds < limit, f"{line} took {seconds:.1f} s"
     return key
