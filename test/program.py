@@ -1,6 +1,7 @@
 """Runs the built program, $PROGRAM, for the scripts in this folder."""
 import os
 import subprocess
+import tempfile
 from pathlib import Path
 
 
@@ -15,6 +16,13 @@ def key_of(*options):
     ran = run(*options)
     assert ran.returncode == 0, f"{options} exits with {ran.returncode}: {ran.stderr}"
     return ran.stdout
+
+
+def make(*options):
+    """Saves in a folder of its own. Returns the key, and the text of each saved file by its name."""
+    with tempfile.TemporaryDirectory(dir=".") as folder:
+        key = key_of(*options, "-o", folder)
+        return key, {path.name: path.read_bytes().decode() for path in Path(folder).iterdir()}
 
 
 def figures(lines):

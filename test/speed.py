@@ -10,10 +10,12 @@ from written import is_new_cut, line_of, mistake_in
 
 SIXTEENTHS = "square A-C B-D AB1/4-CD1/4 AB1/2-CD1/2 AB3/4-CD3/4 BC1/4-DA1/4 BC1/2-DA1/2 BC3/4-DA3/4"
 
-# A search found that easy pieces reach the most shadings in these, with bow ties and without.
+# A search found that easy pieces reach the most shadings in these, with bow ties and without,
+# or that they took longest.
 CROWDED = [
     "square A-C AB1/3-CD2/3 AB2/3-CD1/3 AB2/3-DA1/3 B-D BC1/3-DA2/3 BC2/3-DA1/3 CD1/3-DA2/3",
     "square A-C AB1/3-CD2/3 AB2/3-CD1/3 AB2/3-CD2/3 AB2/3-DA1/3 B-D BC1/3-DA2/3 BC2/3-DA1/3",
+    "square A-C AB1/3-CD2/3 AB2/3-CD1/3 AB2/3-DA1/3 B-D BC1/3-CD2/3 BC1/3-DA2/3 BC2/3-DA1/3",
     "square A-C AB1/2-CD1/2 B-D B-DA1/2 BC1/4-DA3/4 BC1/2-D BC1/2-DA1/2 BC3/4-DA1/4",
     "hexagon A-CD1/2 A-D C-F C-FA1/2 CD1/4-FA1/4 CD1/4-FA3/4 CD1/2-FA1/2 CD3/4-FA3/4",
     "hexagon A-D AB1/3-DE1/3 AB2/3-DE2/3 B-E BC1/3-EF1/3 C-F CD1/3-FA1/3 CD2/3-FA2/3",
