@@ -21,8 +21,8 @@ pub fn Group.share(self, pie: Pie) -> Fraction {
   @measure.share(pie).times(Fraction(@pieces.size, 1))
 }
 
-// The bow tie that gives these triangles their height, if any of them needs one. Any others in the
-// group have the same bases.
+// The bow tie that gives these triangles their height, if any of them needs one. Any other bow tie
+// in the group has the same bases.
 pub fn Group.bow_tie(self) -> read BowTie? {
   for piece in @pieces {
     if piece.bow_tie() is some(bow_tie) { return bow_tie }
