@@ -1,28 +1,34 @@
 # What Fraction Is Shaded
 
-Makes printable geometry puzzles. The front of each A5 card shows a square or a regular hexagon, cut
-between corners, midpoints, thirds and quarters, with some regions shaded. The back gives the exact
-fraction and explains it in numbered pictures, in one of two ways:
+This program makes printable geometry puzzles for teachers, who can use one to start a lesson's
+discussion. The front of each A5 card shows a pie, which is a square or a regular hexagon. It's cut
+between marks at its corners, midpoints, thirds and quarters, and some of its regions are shaded. The
+back gives the exact fraction that's shaded, and explains it in numbered pictures. The program can
+invent the figures, which is called dealing, or you can write your own.
 
-- **Counting.** The whole pie is divided into identical triangles, and the shaded ones are counted.
-  A hexagon whose cuts all follow its plain grid of 6, 24 or 54 equilateral triangles can always be
-  counted. Other ways to count a figure may be missed.
-- **Easy pieces.** Halves, triangles and strips whose sizes can be read off the marks are taken away
-  or added. Where the marks don't give a triangle's height, a bow tie may. A *bow tie* is two similar
-  triangles that stand on opposite sides of the pie and meet tip to tip. Their heights are in the same
-  ratio as their bases, and working that out takes a step of its own.
+## Making cards
 
-A card gets the fewest steps that its easy pieces allow, up to six. Counting takes two, and wins a tie.
+Build the program with `stet build`, which writes tmp/main. Then ask it for some cards:
 
-## Running it
+    tmp/main --count 2 --seed 2027
 
-Build it with `stet build`, which writes tmp/main. Then:
+That saves two cards in the folder cards/, as card-01-front.svg, card-01-back.svg and so on. To print
+a card, open its files in a browser. The command also prints the seed and this answer key:
 
-    tmp/main
-    tmp/main --count 12 --shape hexagon --steps 2 --seed 7 --out monday
+    Seed 2027
 
-The first saves six cards in cards/, as card-01-front.svg, card-01-back.svg and so on. Both print
-the seed and an answer key. To print a card, open its files in a browser.
+    Card 1: 1/5 of the square is shaded.
+      1. Divide the square into 20 identical triangles.
+      2. Count them: 4 of the 20 are shaded.
+         4/20 = 1/5
+
+    Card 2: 1/4 of the hexagon is shaded.
+      1. These two triangles are similar. Their bases are 3 to 1, so their heights are too.
+         height = 3/4
+      2. Start with a triangle with base 1 and height 3/4.
+         1/3 × 1 × 3/4 = 1/4
+
+With no options, it makes six cards from a random seed.
 
 | Option | Meaning | Default |
 |-|-|-|
@@ -35,16 +41,37 @@ the seed and an answer key. To print a card, open its files in a browser.
 | `--lines` | gives each card's line in the key, to copy and change | |
 | `-o`, `--out FOLDER` | where to save them, replacing files of the same names | `cards` |
 
-To number on from an earlier run, use `--first`. With `--count 2 --first 7`, the same two puzzles
-become cards 7 and 8, in card-07-front.svg and so on. Their feet end with `first 7`, since you need
-that as well as the seed to make them again. For other puzzles, use another seed.
+To number on from an earlier run, use `--first`. If you add `--first 7` to the command above, the same
+two puzzles become cards 7 and 8, in card-07-front.svg and so on. The foot of each side, which is its
+last line, then ends with `first 7`, since you need that as well as the seed to make the card again.
+For other puzzles, use another seed.
 
-It exits with 1 if it runs out of new puzzles, keeping those that it made, with 2 for an option
-that's wrong or given twice, and with 3 if it can't save. It runs out after a few hundred cards with
-`--steps 1`, but has thousands with the default. It also stops if the key's reader does, as with
+The program exits with 1 if it runs out of new puzzles, keeping those that it made, with 2 for an
+option that's wrong or given twice, and with 3 if it can't save. It runs out after a few hundred cards
+with `--steps 1`, but has thousands with the default. It also stops if the key's reader does, as with
 `| head`, and then the later cards aren't made.
 
+## How a card is explained
+
+The two cards above show the two ways.
+
+- **Counting.** The whole pie is divided into identical triangles, and the shaded ones are counted.
+  A hexagon whose cuts all follow its plain grid of 6, 24 or 54 equilateral triangles can always be
+  counted. Other ways to count a figure may be missed.
+- **Easy pieces.** Halves, triangles and strips whose sizes can be read off the marks are taken away
+  or added. A strip runs from one side to the opposite one. A base is given as a fraction of a side,
+  and a height as a fraction of the way across the pie.
+
+Where the marks don't give a triangle's height, a bow tie may. A *bow tie* is two similar triangles
+that stand on opposite sides of the pie and meet tip to tip. Their heights are in the same ratio as
+their bases, and working that out takes a step of its own, as on card 2.
+
+A card gets the fewest steps that its easy pieces allow, up to six. Counting takes two steps, and wins
+a tie.
+
 ## Your own figures
+
+Write your figures in a file, and give its name:
 
     tmp/main --figures mine.txt
 
@@ -92,7 +119,11 @@ Otherwise it exits with 1 if a card needs more steps, or has no explanation.
 
 ## What's proved, checked and tested
 
-**Proved** of every puzzle:
+A proof covers every input, a check runs each time that a card is made, and a test tries examples.
+`stet prove --thorough` does the proofs, and `stet test --thorough --scripts` runs the tests, whose
+scripts need Python 3.10 or later.
+
+**These rules are proved of every puzzle:**
 - The regions are the ones that the cuts make. They don't overlap, and they fill the pie exactly.
 - The answer is exactly the shaded regions' share of the pie, in lowest terms. The shapes that are
   sent to be drawn as shaded are regions, and have just that area in all.
@@ -104,7 +135,7 @@ Otherwise it exits with 1 if a card needs more steps, or has no explanation.
 - Your own card has exactly the cuts and shaded regions that were read from its line, and keeps
   within the limit on steps.
 
-**Proved** of every run:
+**These rules are proved of every run:**
 - With `--figures`, no folder is made and nothing is saved or printed in the key until the file has
   been accepted. That one refused line refuses the whole file is only tested.
 - Cards and maps are numbered one after another from `--first`. A card is given the same number for
@@ -121,8 +152,8 @@ file names. The proofs also take as given the two outlines, where each mark lies
 formula for a length, all in src/pie.stet. They don't say that a puzzle is found, or how soon, or
 that its explanation is the shortest, or that the checks below never fail.
 
-**Checked on every card,** and on each explanation whose steps a map lists. If a check fails, no card
-is made with that explanation.
+**These rules are checked on every card,** and on each explanation whose steps a map lists. If a check
+fails, no card is made with that explanation.
 - The explanation has no more steps than the limit.
 - Counted triangles are identical, fill the pie without overlap, and cross no cut.
 - Each base, height and end of an easy piece has the size that's stated. It can be read off the marks,
@@ -134,22 +165,22 @@ It's proved that no puzzle is made without these checks, and that fractions are 
 and multiplied exactly. That the checks catch a false explanation, and so stop the program, is only
 tested, on examples.
 
-**Only tested:**
-- That puzzles are found, the options, and which figures, shadings and explanations are chosen.
-- That a card has the fewest steps, and isn't refused if they fit. A plain search confirms that for
-  every shading of random figures with up to four cuts.
-- That a hexagon on a plain grid can be counted, which is tried for every such figure.
-- That a seed deals what it dealt before, and that an explanation only changes to a shorter one.
+**The rest is only tested:**
+- Puzzles are found, the options are obeyed, and the figures, shadings and explanations are chosen as
+  NOTES.md says.
+- A card has the fewest steps, and isn't refused if they fit. A plain search confirms that for every
+  shading of random figures with up to four cuts.
+- A hexagon on a plain grid can be counted. That's tried for every such figure.
+- A seed deals what it dealt before, and an explanation only changes to a shorter one.
   test/reprint.py holds 790 cards to that.
-- How long a line takes, which test/speed.py measures for the most crowded figures.
-- That a seed gives the same key and the same files again, byte for byte, and that different cards
-  have different lines at their foot.
-- That `--first` leaves the puzzles, their order and their explanations as they were.
-- That a card's line makes that card again, however its cuts are ordered or spelled.
-- That a kill, a power cut, a failing disk or a second run never leaves a front with another card's
-  answer.
-- The drawing and the wording. test/read_cards.py reads 360 saved cards from their SVG alone, and
-  works out their regions again in exact fractions. It needs Python 3.10 or later, and checks that:
+- A line takes a few seconds at most. test/speed.py measures that for the most crowded figures.
+- A seed gives the same key and the same files again, byte for byte, and different cards have
+  different lines at their foot.
+- `--first` leaves the puzzles, their order and their explanations as they were.
+- A card's line makes that card again, however its cuts are ordered or spelled.
+- A kill, a power cut, a failing disk or a second run never leaves a front with another card's answer.
+- The drawing and the wording are right. test/read_cards.py reads 360 saved cards from their SVG
+  alone, and works out their regions again in exact fractions. It checks that:
   - the front's dots and ticks are right, and its shading comes to exactly the answer
   - every picture on the back has the front's figure, and the one by the answer has its shading
   - each shaded triangle of a count has one number in it, and no other triangle has any
@@ -158,20 +189,33 @@ tested, on examples.
   - shading and lines have ink in the style sheet, and no shading is painted over a line
   - each step's picture stays in its panel and off the writing, and no label covers a dot, a tick or
     another label
-- Your own figures. test/read_own.py writes figures at random, and holds the refusals, the numbering
-  and the key to a plain model. It reads their cards in the same way, and checks that each number on
-  a map is inside its region, off the dots and ticks, and at least 2.4 mm in font size.
+- Your own figures are read and drawn correctly. test/read_own.py writes figures at random, and holds
+  the refusals, the numbering and the key to a plain model. It reads their cards in the same way, and
+  checks that each number on a map is inside its region, off the dots and ticks, and at least 2.4 mm
+  in font size.
 
 No test renders a card, so the widths of text are estimates, for Helvetica or Arial.
 
 ## The code
 
-In src/, a puzzle passes from `sketch` (cuts) through `regions` and `shading` to `tiling`, `pieces`
-and `plans` (the searches). `explanation` and `ruler` check it, `deck` picks it, `steps` words it,
-and `front` and `back` draw it. Your own figures come by `notation` (lines), `numbering` and `own`
-instead, and `region_map` draws their maps. All geometry before the drawing is in whole numbers. The
-longer proofs are in src/proofs/.
+The program is in src/, and its longer proofs are in src/proofs/.
 
-An explanation is found in two stages. A quick search gives a draft, and a full one replaces it if
-there's a shorter way. Puzzles are dealt by their drafts, so changing those would change what a seed
-deals.
+- **A figure** is defined by `pie` and `figure`, and `regions` finds its regions. All geometry before
+  the drawing is in whole numbers.
+- **An explanation** is defined by `explanation`, `plans` and `pieces`, which do no searching.
+- **The check** is `checker`, which measures pieces with `ruler`. `puzzle` runs it on every card.
+- **What must stay as it is** is in src/frozen/, because printed seeds depend on it. `sketch` draws
+  cuts, `shading` offers shadings, and `drafter` gives each one a quick explanation, or draft, by
+  `piece_finder`, `planner` and `tiling`. Then `deck` picks a puzzle by its draft. You may tidy this
+  code or speed it up, but its answers mustn't change. Nor may those that it gets from elsewhere, such
+  as the order of the regions, the limits in `legibility` and a plan's count of steps.
+- **What may be improved** is `explainer`, which replaces a draft if there's a shorter way.
+- **Your own figures** come by `notation`, which reads their lines, and then `numbering` and `own`.
+- **The output** is worded by `steps` and `key`, and drawn by `front`, `back` and `region_map`.
+
+A module's tests are beside it, and the tests of whole runs are in src/runs/. The scripts in test/
+try the built program, and the Python files there that don't start with `#!` are their helpers.
+slow/run_out.sh takes two minutes, so run it by hand, as `PROGRAM=tmp/main slow/run_out.sh`.
+
+The spec functions and plain models repeat the code that they check on purpose, so never merge them
+with it. They include `ruler`, `plain_arrivals`, `fewest_steps`, test/exact.py and test/written.py.
